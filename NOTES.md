@@ -1,0 +1,23 @@
+# Notes
+
+## Open questions
+- **Should a break stay open when the collector stops without a crash?** Today every start closes
+  the open breaks. Input that ends looks the same as a feeder that died, and either way nobody was
+  watching the line.
+- **Can a port drop twice at the same instant?** Today a break is known by its port and its start, so
+  that one that's sent again after a crash isn't counted twice. A second break with the same start is
+  refused, so a line that flaps needs times with fractions of a second.
+- **Should a repeated framing, parity or overrun report be dropped too?** Today each one counts, since
+  a burst can have many with the same time.
+- **What if a break's recovery, or the restart, is dated before its start?** Today the break is closed
+  all the same, ends where it began, and has an unknown length. Refusing would leave it open after a
+  clock was set back, and every later break on that port would be lost.
+
+## Rules that must always hold
+1. Every break is closed exactly once: by its recovery, or at restart, before any new event is taken.
+2. A break is never counted twice, and never lost.
+3. A port's error counts equal the events recorded for it.
+4. A break never ends before it starts.
+5. A port never has more than one break open.
+6. After a crash, the ledger has exactly the synced events, in their original order. An event that
+   was answered with `ok` is one of them.
