@@ -1,0 +1,80 @@
+// The state of every port, which follows from the events that were recorded.
+pub module
+
+import ./events { Event, Kind }
+import ./port_state { PortState }
+
+pub type Rack {
+  pub readonly ports: Map<Text, PortState> = Map(),
+  pub readonly history: ProofOnly<List<Event>> = proof_only([]),
+}
+  // Each port's counts equal the events recorded for it.
+  claim every name: Text { is_tally(state_of(@ports, name), name, @history) }
+
+  // No break that was recorded is ever lost.
+  claim every event in @history {
+    if event.kind is :line_break { state_of(@ports, event.port).has_break(event.at) }
+  }
+
+spec fn state_of(ports: Map<Text, PortState>, name: Str) -> PortState {
+  ports.get(name) else PortState.new()
+}
+
+spec fn recorded(history: [Event], name: Str, kind: Kind) -> Int {
+  history.count(event => event.port == name and event.kind == kind)
+}
+
+spec fn is_tally(state: PortState, name: Str, history: [Event]) -> Bool {
+  state.counts.breaks == recorded(history, name, :line_break)
+    and state.counts.framing == recorded(history, name, :framing)
+    and state.counts.parity == recorded(history, name, :parity)
+    and state.counts.overruns == recorded(history, name, :overrun)
+    and state.closed.size == recorded(history, name, :recovery) + recorded(history, name, :restart)
+}
+
+pub fn Rack.new() -> Rack { Rack {} }
+
+pub fn Rack.record(edit self, event: Event) {
+  claim fails == (state_of(old @ports, event.port).refusal(event.kind, event.at) is not none)
+  claim if fails { identical(self, old self) } else { @history == old @history + [event] }
+  claim every name: Text {
+    name == event.port or identical(@ports.get(name), (old @ports).get(name))
+  }
+
+  if edit @ports.get(event.port) is some(state) {
+    state.record(event.kind, event.at)
+  } else {
+    // A port is only listed once it has had an event that wasn't refused.
+    var state = PortState.new()
+    state.record(event.kind, event.at)
+    @ports[event.port] = state
+  }
+
+  @history = proof_only(@history + [event])
+}
+
+pub spec fn Rack.is_settled(self) -> Bool {
+  every _, state in @ports { state.open_since is none }
+}
+
+// Closes every open break as closed at restart, and returns the events that did so.
+pub fn Rack.settle(edit self, now: Moment) -> List<Event> {
+  claim @is_settled()
+  claim @history == old @history + result
+  claim every event in result { event.kind is :restart and event.at == now }
+
+  var closings = List<Event>()
+  names = @ports.keys()
+  for index, name in names {
+    invariant @history == old @history + closings
+    invariant every event in closings { event.kind is :restart and event.at == now }
+    invariant every other, state in @ports { state.open_since is none or names[index..].has(other) }
+
+    if @ports[name].open_since is none { continue }
+    event = Event { at: now, port: name, kind: :restart }
+    @record(event) catch _ { panic("an open break can always be closed") }
+    closings.push(event)
+  }
+
+  closings
+}
