@@ -6,3 +6,6 @@ limits src/main.stet
 
 // What a port's events mean. It touches no files.
 folder src/ports trusted
+
+// The events on disk.
+folder src/ledger trusted

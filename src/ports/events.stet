@@ -1,6 +1,8 @@
 // What can happen on a port. Events are all that the ledger saves, and the rest follows from them.
 pub module
 
+import bytes { Bytes }
+
 pub table Kind | word: Str  | is_error: Bool {
   line_break   | "break"    | true   // The line dropped.
   recovery     | "recovery" | false  // The line came back.
@@ -11,3 +13,5 @@ pub table Kind | word: Str  | is_error: Bool {
 }
 
 pub data Event { at: Moment, port: Text, kind: Kind }
+
+pub Event is Bytes { is_saved = true }
