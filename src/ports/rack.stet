@@ -6,10 +6,13 @@ import ./port_state { PortState }
 
 pub type Rack {
   pub readonly ports: Map<Text, PortState> = Map(),
+  pub readonly report_count: Size = 0,  // the events that ports reported, which leaves out restarts
   pub readonly history: ProofOnly<List<Event>> = proof_only([]),
 }
   // Each port's counts equal the events recorded for it.
   claim every name: Text { is_tally(state_of(@ports, name), name, @history) }
+
+  claim @report_count == @history.count(event => event.kind is not :restart)
 
   // No break that was recorded is ever lost.
   claim every event in @history {
@@ -50,6 +53,7 @@ pub fn Rack.record(edit self, event: Event) {
     @ports[event.port] = state
   }
 
+  if event.kind is not :restart { @report_count += 1 }
   @history = proof_only(@history + [event])
 }
 

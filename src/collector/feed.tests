@@ -1,0 +1,21 @@
+test "a report has a time in any zone, a port and a kind" {
+  expect parse_report(" 1970-01-01T01:00:02.5+01:00\track1/ttyS0  break\r")
+    == Event { at: Moment.from_ms(2500), port: "rack1/ttyS0", kind: :line_break }
+}
+
+test "each mistake is named" {
+  expect parse_report("1970-01-01T00:00:00Z a") fails :bad_shape
+  expect parse_report("1970-01-01T00:00:00Z a parity 3") fails :bad_shape
+  expect parse_report("1970-02-30T00:00:00Z a parity") fails :bad_time
+  expect parse_report("1970-01-01T00:00:00Z a\u{1b}[2J parity") fails :bad_port
+  expect parse_report(concat(["1970-01-01T00:00:00Z ", [0xff], " parity"])) fails :bad_port
+  expect parse_report("1970-01-01T00:00:00Z a noise") fails :bad_kind
+  expect parse_report("1970-01-01T00:00:00Z a restart") fails :bad_kind
+}
+
+test "a line that was cut short is refused" {
+  for kind in Kind.all {
+    line = "2027-01-07T14:05:00Z ttyS0 {kind.word}"
+    for size in 0..line.size { expect parse_report(line[..size]) fails _ }
+  }
+}
