@@ -13,3 +13,6 @@ folder src/ledger trusted
 
 // The command that takes the ports' reports.
 folder src/collector trusted
+
+// The technician's questions.
+folder src/queries trusted

@@ -90,3 +90,70 @@ test "a report that can't be saved isn't answered, and the collector stops" with
     expect process.stdout() == lines(["ready 0", "ok 1"])
   })
 }
+
+const morning: List<Str> = [
+  "2027-01-07T09:00:00.000Z ttyS1 break",
+  "2027-01-07T08:00:00.000Z ttyS0 break",
+  "2027-01-07T08:02:30.500Z ttyS0 recovery",
+  "2027-01-07T08:10:00.000Z ttyS0 parity",
+  "2027-01-07T08:10:00.000Z ttyS0 parity",
+  "2027-01-07T08:11:00.000Z ttyS1 overrun",
+  "2027-01-07T10:00:00.000Z ttyS0 break",
+  "2027-01-07T09:59:00.000Z ttyS0 recovery",
+]
+
+fn expect_output(command: Str, expected: [Str]) {
+  expect run_command(command) == CommandResult { stdout: lines(expected) }
+}
+
+test "events are listed as they were recorded, for all ports or one" with scenarios {
+  with_tool(() => {
+    expect collect(morning).exit_code == 0
+    expect_output("events", morning)
+    expect_output("events --port ttyS1", [morning[0], morning[5]])
+    expect_output("events --port ttyS9", [])
+  })
+}
+
+test "counts show each port's errors, and whether it's down" with scenarios {
+  with_tool(() => {
+    _ = collect(morning)
+    table_lines: List<Str> = [
+      "port   breaks  framing  parity  overruns  down since",
+      "ttyS0       2        0       2         0  -",
+      "ttyS1       1        0       0         1  2027-01-07T09:00:00.000Z",
+    ]
+    expect_output("counts", table_lines)
+    expect_output("counts --port ttyS0", table_lines[..2])
+  })
+}
+
+test "breaks show how long they lasted, and how they were closed" with scenarios {
+  with_tool(() => {
+    _ = collect(morning)
+    expect_output("breaks", [
+      "port   start                     end                        lasted  closed by",
+      "ttyS0  2027-01-07T08:00:00.000Z  2027-01-07T08:02:30.500Z  2m30.5s  recovery",
+      "ttyS1  2027-01-07T09:00:00.000Z  -                               -  open",
+      "ttyS0  2027-01-07T10:00:00.000Z  2027-01-07T10:00:00.000Z  unknown  recovery",
+    ])
+  })
+}
+
+test "a restart before a break's start doesn't end the break before it began" with scenarios {
+  with_tool(() => {
+    _ = collect(["9999-01-01T00:00:00Z ttyS0 break"])
+    _ = collect([])
+    expect_output("breaks", [
+      "port   start                     end                        lasted  closed by",
+      "ttyS0  9999-01-01T00:00:00.000Z  9999-01-01T00:00:00.000Z  unknown  restart",
+    ])
+  })
+}
+
+test "a question about a ledger that isn't there is an error" with scenarios {
+  with_tool(() => {
+    expect run_command("counts --data typo")
+      == CommandResult { exit_code: 3, stderr: "line-ledger: there's no ledger in typo\n" }
+  })
+}

@@ -1,0 +1,63 @@
+// Lists what the ledger holds: its events, each port's counts, and the breaks.
+pub module
+
+import time
+import unicode
+import /src/ports/events { Event }
+import /src/ports/port_state { Closing }
+import /src/ports/rack { Rack }
+
+// This is the form that the collector reads.
+pub fn event_line(event: Event) -> Text { "{event.at} {event.port} {event.kind.word}" }
+
+// Returns whether `port` is the one that was asked for. If none was, every port is.
+pub fn is_chosen(port: Str, chosen: Str?) -> Bool { chosen is none or chosen == port }
+
+pub fn counts_table(rack: Rack, chosen: Str?) -> Text {
+  var rows: List<List<Text>> = [["port", "breaks", "framing", "parity", "overruns", "down since"]]
+  for port in rack.ports.keys().filter(name => is_chosen(name, chosen)).sorted() {
+    state = rack.ports[port]
+    rows.push([
+      port,
+      "{state.counts.breaks}",
+      "{state.counts.framing}",
+      "{state.counts.parity}",
+      "{state.counts.overruns}",
+      state.open_since.map(start => "{start}") else "-",
+    ])
+  }
+
+  unicode.format_table(rows, [:left, :right, :right, :right, :right])
+}
+
+internal data Break { port: Text, start: Moment, closing: Closing? }
+
+// Returns the breaks, open ones too, in order of their starts.
+internal fn breaks_of(rack: Rack, chosen: Str?) -> List<Break> {
+  var breaks = List<Break>()
+  for port, state in rack.ports {
+    if not is_chosen(port, chosen) { continue }
+    for start, closing in state.closed { breaks.push(Break { port, start, closing }) }
+    if state.open_since is some(start) { breaks.push(Break { port, start, closing: none }) }
+  }
+
+  breaks.sort_by(each_break => (each_break.start, each_break.port[..]))
+  breaks
+}
+
+pub fn breaks_table(rack: Rack, chosen: Str?) -> Text {
+  var rows: List<List<Text>> = [["port", "start", "end", "lasted", "closed by"]]
+  for each_break in breaks_of(rack, chosen) { rows.push(break_row(each_break)) }
+  unicode.format_table(rows, [:left, :left, :left, :right])
+}
+
+fn break_row(shown: Break) -> List<Text> {
+  closing = shown.closing else return [shown.port, "{shown.start}", "-", "-", "open"]
+  lasted: Text = if closing.was_clock_behind {
+    "unknown"
+  } else {
+    time.format_duration(closing.end - shown.start)
+  }
+
+  [shown.port, "{shown.start}", "{closing.end}", lasted, closing.closer.name]
+}
