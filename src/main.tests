@@ -1,6 +1,7 @@
 // These tests run the real main on a simulated machine.
 import server/scenarios {
-  CommandResult, HostProcess, becomes_true, run_command, set_disk_fault, start_command,
+  CommandResult, HostProcess, becomes_true, check_concurrent, power_loss, read_file_bytes,
+  write_file, run_command, set_disk_fault, start_command, wait,
 }
 
 fn with_tool(scene: fn()) { scenarios.run(main, autostart: false, scene) }
@@ -155,5 +156,136 @@ test "a question about a ledger that isn't there is an error" with scenarios {
   with_tool(() => {
     expect run_command("counts --data typo")
       == CommandResult { exit_code: 3, stderr: "line-ledger: there's no ledger in typo\n" }
+  })
+}
+
+// The first three are recorded before the faults begin, and leave two breaks open.
+const storm: List<Str> = [
+  "2027-01-07T08:00:00.000Z a break",
+  "2027-01-07T08:00:01.000Z b break",
+  "2027-01-07T08:00:02.000Z a parity",
+  "2027-01-07T08:00:03.000Z a break",
+  "2027-01-07T08:00:04.000Z c break",
+  "2027-01-07T08:00:05.000Z c recovery",
+  "2027-01-07T08:00:06.000Z b overrun",
+  "2027-01-07T08:00:07.000Z c break",
+]
+
+fn recorded_lines() -> List<Text> {
+  result = run_command("events")
+  expect result.exit_code == 0
+  result.stdout.lines().map(line => "{line}")
+}
+
+fn without_restarts(events: [Text]) -> List<Text> {
+  events.filter(line => not line.ends_with(" restart"))
+}
+
+// Each port's breaks and closings have to alternate, and end with a closing.
+fn expect_each_break_closed_once(events: [Text]) {
+  var down = Set<Text>()
+  for line in events {
+    [_, port, kind] = line.words().list() else panic("an event has three words")
+    if kind == "break" { expect down.add(port) }
+    if kind is "recovery" | "restart" {
+      expect down.has(port)
+      down.swap_remove(port)
+    }
+  }
+
+  expect down.is_empty()
+}
+
+test "whatever fails, what was answered is kept, and each break is closed once" with scenarios {
+  with_tool(() => {
+    expect collect(storm[..3]).exit_code == 0
+
+    // The faults strike while it settles those breaks, and as it records each batch.
+    var answers = ""
+    simulate(() => {
+      process = start_command("collect")
+      for batch in storm[3..].chunks(2) {
+        wait(1s)
+        if process.exit_code() is none { process.type_text(lines(batch)) }
+      }
+
+      process.close_input()
+      expect process.wait_for_exit(1m) is not none
+      answers = process.stdout()
+    })
+
+    restart = collect([])
+    expect restart.exit_code == 0
+    power_loss()
+
+    events = recorded_lines()
+    reports = without_restarts(events)
+    answered = 3 + answers.count("ok ")
+    expect restart.stdout == "ready {reports.size}\n"
+    expect answered <= reports.size <= answered + 2  // A batch may be saved but not yet answered.
+    expect reports.join("\n") == storm[..reports.size].join("\n")
+    expect_each_break_closed_once(events)
+  })
+}
+
+test "whatever fails in recovery, twice over, each open break is closed once" with scenarios {
+  with_tool(() => {
+    process = start_command("collect")
+    send(process, lines(storm[..3]), "ok 3")
+    if each(true, false) { power_loss() } else { process.signal(:kill) }
+    expect process.wait_for_exit(5s) == 137
+
+    simulate(() => {
+      for _ in 0..2 { _ = collect([]) }
+    })
+
+    // A feeder that sends its breaks again doesn't get them counted again.
+    expect collect(storm[..2]).stdout == lines([
+      "ready 3",
+      "refused line 1: this break is already recorded",
+      "refused line 2: this break is already recorded",
+    ])
+    power_loss()
+
+    events = recorded_lines()
+    expect events.size == 5 and events[..3].join("\n") == storm[..3].join("\n")
+    expect events[3].ends_with(" a restart") and events[4].ends_with(" b restart")
+  })
+}
+
+test "two collectors that start at once close a break once" with scenarios {
+  with_tool(() => {
+    _ = collect(storm[..3])
+    check_concurrent("collect", "collect", reads: ["counts"], busy: ["busy"])
+  })
+}
+
+test "a question beside a collector sees all of a batch or none" with scenarios {
+  with_tool(() => {
+    _ = collect([storm[2]])
+    input = lines(storm[3..])
+    if each(true, false) {
+      check_concurrent("collect", "events", reads: ["events"], busy: ["busy"], first_input: input)
+    } else {
+      check_concurrent("events", "collect", reads: ["events"], busy: ["busy"], second_input: input)
+    }
+  })
+}
+
+test "damage to an earlier event is reported, and nothing is built on it" with scenarios {
+  with_tool(() => {
+    process = start_command("collect")
+    send(process, "2027-01-07T08:00:00Z first-port parity\n", "ok 1")
+    send(process, "2027-01-07T08:00:01Z ttyS0 parity\n", "ok 2")
+    process.close_input()
+    expect process.wait_for_exit(5s) == 0
+
+    saved = read_file_bytes("data/events.0") else panic("the log is in its first file")
+    expect saved.contains("first-port")
+    write_file("data/events.0", saved.replace("first-port", "first-pork"))
+    for command in ["events", "collect"] {
+      result = run_command(command)
+      expect result.exit_code == 3 and result.stdout == "" and result.stderr.contains("damaged")
+    }
   })
 }
