@@ -7,8 +7,11 @@ import io
 import system
 import ./collector/collector
 import ./ledger/ledger
+import ./ports/events { Event }
 import ./ports/rack { Rack }
+import ./queries/hours { Hour }
 import ./queries/listings
+import ./queries/trends { Trend, Window }
 
 // Keeps a history of the errors on serial lines.
 data Options {
@@ -17,17 +20,25 @@ data Options {
 }
 
 type Command =
-  | collect         // close any breaks that were left open, then record reports from standard input
+  | collect  // close any breaks that were left open, then record reports from standard input
   | events(Filter)  // list the events in the order that they were recorded
   | counts(Filter)  // count each port's errors
   | breaks(Filter)  // list the breaks, and how long each lasted
+  | hour(hour: Hour, Filter)  // show what happened in an hour, such as 2027-01-07T14 (UTC)
+  | worse(Period)  // list the ports with more errors in the latest window than in the one before
 
 data Filter {
   port: Text?,  // show only this port
 }
 
+data Period {
+  window: Window = 24h,  // the length of each window
+  until: Moment?,        // when the latest window ends (now by default)
+}
+
 Options is cli.Cli { data as "--data DIR", command as "COMMAND" }
 Filter is cli.Cli { port as "--port NAME" }
+Period is cli.Cli { window as "--window LENGTH", until as "--until TIME" }
 
 table Exit      | code: u8 {
   done          | 0
@@ -49,12 +60,29 @@ fn print_events(folder: Path, port: Str?) {
   })
 }
 
+fn print_hour(folder: Path, hour: Hour, port: Str?) {
+  var during = List<Event>()
+  rack = ledger.read(folder, event => {
+    if hour.has(event.at) and listings.is_chosen(event.port, port) { during.push(event) }
+  })
+
+  print(hour.story(rack, port, during))
+}
+
+fn print_worsening(folder: Path, period: Period) {
+  var trend = Trend.new(period.until else Clock.now(), period.window)
+  _ = ledger.read(folder, event => trend.add(event))
+  print(trend.worsening_table())
+}
+
 fn run(folder: Path, command: Command) -> Exit {
   match command {
     :collect => if collector.collect(folder) > 0 { return :lines_refused }
     :events(filter) => print_events(folder, filter.port)
     :counts(filter) => print(listings.counts_table(read_rack(folder), filter.port))
     :breaks(filter) => print(listings.breaks_table(read_rack(folder), filter.port))
+    :hour(hour, filter) => print_hour(folder, hour, filter.port)
+    :worse(period) => print_worsening(folder, period)
   }
 
   :done

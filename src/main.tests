@@ -289,3 +289,65 @@ test "damage to an earlier event is reported, and nothing is built on it" with s
     }
   })
 }
+
+test "an hour has the breaks that it began with, and then its events by time" with scenarios {
+  with_tool(() => {
+    _ = collect([
+      "2027-01-07T07:00:00.000Z over break",
+      "2027-01-07T07:59:59.999Z over recovery",
+      "2027-01-07T07:10:00.000Z ends break",
+      "2027-01-07T08:00:00.000Z ends recovery",
+      "2027-01-07T07:20:00.000Z spans break",
+      "2027-01-07T09:00:00.000Z spans recovery",
+      "2027-01-07T07:30:00.000Z stays break",
+      "2027-01-07T08:59:59.999Z late parity",
+      "2027-01-07T08:00:00.000Z begins break",
+    ])
+    story: List<Str> = [
+      "2027-01-07T08:00:00.000Z ends down since 2027-01-07T07:10:00.000Z",
+      "2027-01-07T08:00:00.000Z spans down since 2027-01-07T07:20:00.000Z",
+      "2027-01-07T08:00:00.000Z stays down since 2027-01-07T07:30:00.000Z",
+      "2027-01-07T08:00:00.000Z ends recovery",
+      "2027-01-07T08:00:00.000Z begins break",
+      "2027-01-07T08:59:59.999Z late parity",
+    ]
+    expect_output("hour 2027-01-07T08", story)
+    expect_output("hour 2027-01-07T13:30:00+05:30", story)
+    expect_output("hour 2027-01-07T08 --port ends", [story[0], story[3]])
+    expect_output("hour 2027-01-07T06", [])
+    expect run_command("hour 2027-01-07T24").exit_code == 2
+  })
+}
+
+test "a port is worse if its latest window has more errors than the one before" with scenarios {
+  with_tool(() => {
+    _ = collect([
+      "2027-01-07T07:59:59Z rising parity",  // before both windows
+      "2027-01-07T08:00:00Z rising parity",
+      "2027-01-07T09:00:00Z rising break",
+      "2027-01-07T09:01:00Z rising recovery",  // not an error
+      "2027-01-07T09:59:59Z rising framing",
+      "2027-01-07T10:00:00Z rising parity",  // after both windows
+      "2027-01-07T08:59:59Z steady overrun",
+      "2027-01-07T09:30:00Z steady overrun",
+      "2027-01-07T08:30:00Z better parity",
+      "2027-01-07T09:30:00Z new parity",
+      "2027-01-07T09:30:00Z worst parity",
+      "2027-01-07T09:30:00Z worst overrun",
+    ])
+    expect_output("worse --window 1h --until 2027-01-07T10:00:00Z", [
+      "port    before  latest  rise",
+      "worst        0       2    +2",
+      "new          0       1    +1",
+      "rising       1       2    +1",
+    ])
+    expect run_command("worse --window 0s").exit_code == 2
+  })
+}
+
+test "by default, the last day is compared with the day before" with scenarios {
+  with_tool(() => {
+    for age in [49h, 47h, 23h, 1h, -1h] { _ = collect(["{Clock.now() - age} ttyS0 parity"]) }
+    expect_output("worse", ["port   before  latest  rise", "ttyS0       1       2    +1"])
+  })
+}
