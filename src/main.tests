@@ -351,3 +351,121 @@ test "by default, the last day is compared with the day before" with scenarios {
     expect_output("worse", ["port   before  latest  rise", "ttyS0       1       2    +1"])
   })
 }
+
+// A slow model of the spec, which keeps plain lists and calls none of the program's code. There
+// are few ports and times, so that reports often tie, repeat and arrive out of order.
+type ModelPort = a | b
+type Second = Int where 0 <= it <= 5
+
+table ModelKind | word: Str {
+  drop          | "break"
+  recovery      | "recovery"
+  framing       | "framing"
+  parity        | "parity"
+  overrun       | "overrun"
+}
+
+data Report { second: Second, port: ModelPort, kind: ModelKind }
+type Step = report(Report) | flap(Report, end: Second) | restart
+type BreakState = open | recovered(end: Second) | restarted
+data ModelBreak { port: ModelPort, start: Second, state: BreakState = :open }
+type Model { reports: List<Report> = [], breaks: List<ModelBreak> = [] }
+
+fn stamp(second: Second) -> Text { "2020-01-01T00:00:0{second}.000Z" }
+
+fn Report.line(self) -> Text { "{stamp(@second)} {@port} {@kind.word}" }
+
+// Returns whether the report is accepted.
+fn Model.accept(edit self, sent: Report) -> Bool {
+  open_index = @breaks.find_where(known => known.port == sent.port and known.state is :open)
+  if sent.kind is :drop {
+    if open_index is not none { return false }
+    if @breaks.any(known => known.port == sent.port and known.start == sent.second) { return false }
+    @breaks.push(ModelBreak { port: sent.port, start: sent.second })
+  } else if sent.kind is :recovery {
+    index = open_index else return false
+    @breaks[index].state = :recovered(sent.second)
+  }
+
+  @reports.push(sent)
+  true
+}
+
+// Runs one collector on the reports, and expects it to answer each as the model does.
+fn Model.run_collector(edit self, reports: [Report]) {
+  for edit known in @breaks {
+    if known.state is :open { known.state = :restarted }
+  }
+
+  var input = "", expected: List<Text> = ["ready {@reports.size}"]
+  for index, sent in reports {
+    input.add("{sent.line()}\n")
+    expected.push(if @accept(sent) { "ok {@reports.size}" } else { "refused line {index + 1}" })
+  }
+
+  output = run_command("collect", input: input).stdout
+  expect output.lines().map(line => line.cut(':').0).join("\n") == expected.join("\n")
+}
+
+fn Model.count_rows(self) -> List<Text> {
+  var rows = List<Text>()
+  for port in ModelPort.all {
+    own = @reports.filter(sent => sent.port == port)
+    if own.is_empty() { continue }
+    var row = "{port}"
+    for kind in [ModelKind.drop, :framing, :parity, :overrun] {
+      row.add(" {own.count(sent => sent.kind == kind)}")
+    }
+
+    down = @breaks.first_where(known => known.port == port and known.state is :open)
+    rows.push("{row} {down.map(known => stamp(known.start)) else "-"}")
+  }
+
+  rows
+}
+
+fn Model.break_rows(self) -> List<Text> {
+  @breaks.sorted_by(known => (known.start, known.port.name)).map(known => {
+    ending: Text = match known.state {
+      :open => "- - open"
+      :restarted => "restart"
+      :recovered(end) if end < known.start => "{stamp(known.start)} unknown recovery"
+      :recovered(end) => "{stamp(end)} {end - known.start}s recovery"
+    }
+
+    "{known.port} {stamp(known.start)} {ending}"
+  })
+}
+
+// Returns a table's rows without their padding, or the times that depend on when a restart was.
+fn table_rows(command: Str) -> List<Text> {
+  output = run_command(command).stdout
+  output.lines()[1..].map(line => {
+    cells = line.words().list()
+    if cells.last() == "restart" { "{cells[0]} {cells[1]} restart" } else { cells.join(" ") }
+  })
+}
+
+test "answers, events, counts and breaks match a plain model" (steps: List<Step>) with scenarios {
+  with_tool(() => {
+    var model = Model {}, pending = List<Report>()
+    for step in steps {
+      match step {
+        :report(sent) => pending.push(sent)
+        :flap(sent, end) => {
+          pending.push(Report { ..sent, kind: :drop })
+          pending.push(Report { ..sent, second: end, kind: :recovery })
+        }
+        :restart => {
+          model.run_collector(pending)
+          pending.clear()
+        }
+      }
+    }
+
+    model.run_collector(pending)
+    expect without_restarts(recorded_lines()) == model.reports.map(sent => sent.line())
+    expect table_rows("counts") == model.count_rows()
+    expect table_rows("breaks") == model.break_rows()
+  })
+}
