@@ -1,8 +1,47 @@
 #!/bin/sh
-# Tests the output and exit codes of the built program, $PROGRAM. It runs in an empty folder.
+# Kills the built program, $PROGRAM, in the middle of a large feed, and then finishes the feed from
+# where the ledger says it got to. It runs in an empty folder.
 set -eu
 
-echo '2027-01-07T14:00:00Z ttyS0 break' | "$PROGRAM" collect > out
-printf 'ready 0\nok 1\n' | diff - out
+# A million reports on 200 ports. Every port goes through the five kinds in turn. One more port is
+# down throughout, so that the kill always leaves a break open.
+awk 'BEGIN {
+  split("break parity framing recovery overrun", kinds)
+  print "2020-01-01T00:00:00.000Z stuck break"
+  for (i = 0; i < 1000000; i++) {
+    port = i % 200
+    printf "2020-01-01T00:%02d:%02d.%03dZ ttyS%d %s\n", \
+      i / 60000, i / 1000 % 60, i % 1000, port, kinds[int(i / 200) % 5 + 1]
+  }
+  print "2020-01-01T00:59:00.000Z stuck recovery"
+}' > feed
 
-"$PROGRAM" --help | grep -q usage
+# The pipe stays open after the feed's first part, so the collector can only end by the kill.
+mkfifo pipe
+"$PROGRAM" collect < pipe > answers &
+collector=$!
+exec 3> pipe
+head -n 500300 feed >&3
+kill -9 "$collector"
+wait "$collector" || [ $? = 137 ]
+exec 3>&-
+
+answered=$(grep -c '^ok ' answers)
+"$PROGRAM" breaks > before
+open=$(awk '$5 == "open"' before | wc -l)
+saved=$("$PROGRAM" collect < /dev/null | sed 's/^ready //')
+[ "$open" -ge 1 ]
+[ "$saved" -ge "$answered" ]
+head -n "$saved" feed > expected
+"$PROGRAM" events | grep -v ' restart$' | cmp - expected
+
+# The recoveries of the breaks that the restart closed are refused, and nothing else is.
+tail -n "+$((saved + 1))" feed | "$PROGRAM" collect > answers || [ $? = 1 ]
+[ "$(grep -c '^refused' answers)" -eq "$open" ]
+"$PROGRAM" breaks > after
+[ "$(grep -c 'restart$' after)" -eq "$open" ]
+[ "$(grep -c 'recovery$' after)" -eq $((200001 - open)) ]
+[ "$("$PROGRAM" counts | grep -cE '^ttyS[0-9]+( +1000){4} +-$')" -eq 200 ]
+
+[ "$("$PROGRAM" hour 2020-01-01T00 | wc -l)" -eq $((1000002 - open)) ]
+[ "$("$PROGRAM" worse --until 2020-01-02T00:00:00Z | grep -c '+4000$')" -eq 200 ]
