@@ -21,3 +21,18 @@
 5. A port never has more than one break open.
 6. After a crash, the ledger has exactly the synced events, in their original order. An event that
    was answered with `ok` is one of them.
+
+## Other rules
+- A break that's closed at restart ends at the time of the restart, by the collector's clock. A
+  recovery that's reported for it afterward is refused. If the line is still down, report a new break.
+- Until that restart, the questions show the break as open.
+- A recovery on a port with no open break is refused. A refused line is not recorded.
+- A break counts as one error, at its start. Recoveries and restarts aren't errors.
+- Reports may arrive out of order of time, and are applied in the order that they arrive.
+- Times are kept to the microsecond, and shown in UTC. An hour or a window includes its start but not
+  its end.
+- A port's name is any printable text without spaces, compared exactly. Blank lines get no answer.
+- Only one collector can have a ledger open. If it can't save a report, it stops without answering.
+- A question that's asked beside a collector may show reports that are about to be answered.
+- A damaged ledger is refused and left as it is. A write that a crash tore is dropped at the next start.
+- Nothing is ever removed from the ledger.
