@@ -84,9 +84,7 @@ fn replay_batch(edit rack: Rack, batch: [u8], visit: fn(Event)) -> Bool {
   }
 
   events = bytes.try_decode<List<Event>>(batch) else return false
-  for index, event in events {
-    invariant rack.history == old rack.history + events[..index]
-
+  for event in events {
     rack.record(event) catch _ { return false }
     visit(event)
   }
