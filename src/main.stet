@@ -55,8 +55,16 @@ fn read_rack(folder: Path) -> Rack {
 
 // The events are printed as they're replayed, since there may be too many to hold.
 fn print_events(folder: Path, port: Str?) {
-  _ = ledger.read(folder, event => {
-    if listings.is_chosen(event.port, port) { Console.print(listings.event_line(event)) }
+  io.with_stdout(add => {
+    // A replay can't be stopped from inside, so a failed write is held until it ends.
+    var write_failure: io.Error? = none
+    _ = ledger.read(folder, event => {
+      if write_failure is none and listings.is_chosen(event.port, port) {
+        add("{listings.event_line(event)}\n") catch e { write_failure = e }
+      }
+    })
+
+    if write_failure is some(e) { fail e }
   })
 }
 

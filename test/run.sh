@@ -45,3 +45,12 @@ tail -n "+$((saved + 1))" feed | "$PROGRAM" collect > answers || [ $? = 1 ]
 
 [ "$("$PROGRAM" hour 2020-01-01T00 | wc -l)" -eq $((1000002 - open)) ]
 [ "$("$PROGRAM" worse --until 2020-01-02T00:00:00Z | grep -c '+4000$')" -eq 200 ]
+
+# Output that's lost is reported.
+if [ -c /dev/full ]; then
+  for command in events breaks collect; do
+    code=0
+    "$PROGRAM" "$command" < /dev/null > /dev/full || code=$?
+    [ "$code" = 4 ]
+  done
+fi
