@@ -57,6 +57,20 @@ and 4 if standard input or output fails.
 Every command replays the whole history. Three million events take 70 MB on disk, about two seconds to
 record, and under a second to replay.
 
+## Damage and backups
+Every command refuses a damaged ledger, and leaves it as it is. Reports that arrive together are saved
+as one batch, and batches.count says how many batches the log has confirmed. So a log that was cut
+short, or damaged in its last batch, is refused too. To go on with what's left of such a log, keep a
+copy of the folder, and remove batches.count.
+
+The loss of the log's end goes unnoticed in two cases:
+- batches.count is missing, damaged or just as old as the log, as when a whole backup is restored. A
+  ledger from before that file existed gets one at the collector's next start.
+- A power cut kept the latest count off the disk, and the batches that it would have covered are lost
+  before the collector's next start. The count isn't synced, since that would double each answer's wait.
+
+To back a ledger up, stop the collector and copy the whole folder.
+
 ## What's proved, and what's tested
 Proved, of the state that the collector and the questions work from:
 - A port's counts equal the events recorded for it.

@@ -55,6 +55,7 @@ fn read_rack(folder: Path) -> Rack {
 
 // The events are printed as they're replayed, since there may be too many to hold.
 fn print_events(folder: Path, port: Str?) {
+  ledger.check_complete(folder)
   io.with_stdout(add => {
     // A replay can't be stopped from inside, so a failed write is held until it ends.
     var write_failure: io.Error? = none

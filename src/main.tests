@@ -1,7 +1,7 @@
 // These tests run the real main on a simulated machine.
 import server/scenarios {
   CommandResult, HostProcess, becomes_true, check_concurrent, power_loss, read_file_bytes,
-  write_file, run_command, set_disk_fault, start_command, wait,
+  remove_file, write_file, run_command, set_disk_fault, start_command, wait,
 }
 
 fn with_tool(scene: fn()) { scenarios.run(main, autostart: false, scene) }
@@ -287,6 +287,66 @@ test "damage to an earlier event is reported, and nothing is built on it" with s
       result = run_command(command)
       expect result.exit_code == 3 and result.stdout == "" and result.stderr.contains("damaged")
     }
+  })
+}
+
+const five_reports: List<Str> = [
+  "2027-01-07T08:00:01.000Z a break",
+  "2027-01-07T08:00:02.000Z a parity",
+  "2027-01-07T08:00:03.000Z a recovery",
+  "2027-01-07T08:00:04.000Z a overrun",
+  "2027-01-07T08:00:05.000Z last-port framing",
+]
+
+// Has each report answered before it sends the next, kills the collector, and returns the log.
+fn record_five_batches() -> List<u8> {
+  process = start_command("collect")
+  for index, line in five_reports { send(process, "{line}\n", "ok {index + 1}") }
+  process.signal(:kill)
+  expect process.wait_for_exit(5s) == 137
+  read_file_bytes("data/events.0") else panic("the log is in its first file")
+}
+
+fn ledger_files() -> List<List<u8>?> {
+  names: List<Str> = ["events.0", "events.1", "events.torn", "batches.count"]
+  names.map(name => read_file_bytes("data/{name}"))
+}
+
+fn expect_refused_as_damaged() {
+  before = ledger_files()
+  for command in ["events", "counts", "breaks", "hour 2027-01-07T08", "worse", "collect"] {
+    result = run_command(command)
+    expect result.exit_code == 3 and result.stdout == "" and result.stderr.contains("damaged")
+  }
+
+  expect ledger_files() == before
+}
+
+test "a ledger that has lost answered reports is refused, and left as it is" with scenarios {
+  with_tool(() => {
+    saved = record_five_batches()
+    match each(0..4) {
+      0 => write_file("data/events.0", saved[..87])
+      1 => write_file("data/events.0", [])
+      2 => write_file("data/events.0", saved.replace("last-port", "last-pork"))
+      else => for name in ["events.0", "events.1"] { remove_file("data/{name}") }
+    }
+
+    expect_refused_as_damaged()
+  })
+}
+
+test "removing the count accepts what's left of a ledger that was cut short" with scenarios {
+  with_tool(() => {
+    write_file("data/events.0", record_five_batches()[..100])
+    expect run_command("counts") == CommandResult {
+      exit_code: 3,
+      stderr: "line-ledger: the ledger is damaged: only 2 of its 5 batches are left\n",
+    }
+
+    remove_file("data/batches.count")
+    expect_output("events", five_reports[..2])
+    expect collect([]).stdout == "ready 2\n"
   })
 }
 

@@ -9,12 +9,15 @@ import error
 import server/wal
 import /src/ports/events { Event }
 import /src/ports/rack { Rack }
+import ./batch_count
 
 const log_name = "events"
 
 // A ledger that's open for writing. Only `open` makes one, so it has always been settled first.
 pub unique type Ledger {
   log: wal.BlockingLog,
+  note: batch_count.Note,
+  batches: Size,  // how many the log holds
   pub readonly rack: Rack,
   pub readonly unsynced: List<Event>,
 }
@@ -24,14 +27,21 @@ pub unique type Ledger {
 pub fn open(folder: Path) -> Ledger {
   claim if succeeds { result.rack.is_settled() and result.unsynced.is_empty() }
 
-  var rack = Rack.new()
-  log = wal.open_blocking(folder, log_name, batch => replay_batch(edit rack, batch, _ => {}))
+  // This comes first, since opening the log would remove what's left of a damaged end.
+  check_complete(folder)
+
+  var rack = Rack.new(), batches: Size = 0
+  log = wal.open_blocking(folder, log_name, batch => {
+    batches += 1
+    replay_batch(edit rack, batch, _ => {})
+  })
+
   if not log.is_ok() {
     fail error.other("the disk has no room to recover the ledger")
   }
 
   closings = rack.settle(Clock.now())
-  var ledger = Ledger { log, rack, unsynced: closings }
+  var ledger = Ledger { log, note: batch_count.open(folder), batches, rack, unsynced: closings }
   ledger.sync()
   ledger
 }
@@ -51,10 +61,17 @@ pub fn Ledger.add(edit self, event: Event) {
 // Writes the events that were added, and returns once they're on disk.
 pub fn Ledger.sync(edit self) {
   claim identical(@rack, old @rack)
-  claim if succeeds { @unsynced.is_empty() } else { @unsynced == old @unsynced }
+  claim if succeeds { @unsynced.is_empty() }
+
+  // After a failure, the events wait to be tried again, unless the log already has them.
+  claim if wal.BlockingLog.append returned _ {
+    @unsynced.is_empty()
+  } else {
+    @unsynced == old @unsynced
+  }
 
   // Events only stop being unsynced once the log has confirmed those very events.
-  claim if succeeds and not (old @unsynced).is_empty() {
+  claim if @unsynced != old @unsynced {
     any wal.BlockingLog.append(_, batch) returned _ {
       bytes.try_decode<List<Event>>(batch) == old @unsynced
     }
@@ -62,17 +79,46 @@ pub fn Ledger.sync(edit self) {
 
   claim wal.BlockingLog.append.calls.size <= 1
 
-  if @unsynced.is_empty() { return }
-  @log.append(bytes.encode(@unsynced))
-  @unsynced.clear()
+  if not @unsynced.is_empty() {
+    @log.append(bytes.encode(@unsynced))
+    @unsynced.clear()
+    @batches += 1
+  }
+
+  @note.write(@batches)
 }
 
 // Passes each event to `visit`, in the order that they were recorded, and returns the ports' state.
-// It changes nothing, so it can run beside a collector.
+// It changes nothing, so it can run beside a collector. If the log has lost its end, this fails
+// only after it has visited the rest, so call `check_complete` first if `visit` can't be undone.
 pub fn read(folder: Path, visit: fn(Event)) -> Rack {
   var rack = Rack.new()
-  wal.read(folder, log_name, batch => replay_batch(edit rack, batch, visit))
+  read_batches(folder, batch => replay_batch(edit rack, batch, visit))
   rack
+}
+
+// Fails if the log is damaged, or lacks a batch that it once confirmed.
+pub fn check_complete(folder: Path) {
+  read_batches(folder, _ => true) catch error.Error { cause: :missing, .. } {}
+}
+
+fn read_batches(folder: Path, replay: fn([u8]) -> Bool) {
+  // The note is read before the log, or a collector could move it past what was read.
+  confirmed = batch_count.read(folder)
+  var found = 0
+  wal.read(folder, log_name, batch => {
+    found += 1
+    replay(batch)
+  }) catch e {
+    fail if e.cause is :missing and confirmed > 0 { lost_batches(found, confirmed) } else { e }
+  }
+
+  if found < confirmed { fail lost_batches(found, confirmed) }
+}
+
+fn lost_batches(found: Int, confirmed: u64) -> error.Error {
+  reason: error.Sentence = "the ledger is damaged: only {found} of its {confirmed} batches are left"
+  error.new_with_cause(500, reason, :damaged)
 }
 
 // Replay goes through the same rules as new events. Returns false if the batch can't be read or

@@ -66,3 +66,84 @@ test "a log that can't be read, or that breaks the rules, counts as damaged" {
   expect saved_events() fails error.Error { cause: :damaged, .. }
   expect open("data") fails error.Error { cause: :damaged, .. }
 }
+
+// Saves three batches of one event each, and returns the events.
+fn save_three_batches() -> List<Event> {
+  events: List<Event> = [event(1, "a", :parity), event(2, "a", :framing), event(3, "z", :overrun)]
+  var ledger = open("data")
+  for added in events {
+    ledger.add(added)
+    ledger.sync()
+  }
+
+  crash(ledger)
+  events
+}
+
+// Saves three batches, and returns the file that has them, which is the other one after a torn
+// write.
+fn file_of_three_batches() -> Text {
+  _ = save_three_batches()
+  if each(true, false) { return "data/events.0" }
+  log = copy Fs.files["data/events.0"]
+  Fs.files["data/events.0"] = concat([log[..size_of_batches(log)], "torn"])
+  crash(open("data"))
+  "data/events.1"
+}
+
+// Returns the size of the log up to the end of the last event's line.
+fn size_of_batches(log: [u8]) -> Size {
+  (log.find_bytes("z\n") else panic("the last batch ends with its port's name")) + 2
+}
+
+fn expect_damaged() {
+  before = copy Fs.files
+  expect saved_events() fails error.Error { cause: :damaged, .. }
+  expect open("data") fails error.Error { cause: :damaged, .. }
+  expect Fs.files == before
+}
+
+test "a log that's cut anywhere in its batches is refused" {
+  file = file_of_three_batches()
+  log = copy Fs.files[file]
+  for size in 0..size_of_batches(log) {
+    Fs.files[file] = copy log[..size]
+    expect_damaged()
+  }
+}
+
+test "a log with any byte of its batches changed is refused" {
+  file = file_of_three_batches()
+  log = copy Fs.files[file]
+  for at in 0..size_of_batches(log) {
+    var changed = copy log
+    changed[at] ^= 1
+    Fs.files[file] = changed
+    expect_damaged()
+  }
+}
+
+test "a count that's missing or torn refuses nothing, and the next start writes it again" {
+  events = save_three_batches()
+  note = copy Fs.files["data/batches.count"]
+  at = each(0..note.size)
+  match each(0..3) {
+    0 => _ = Fs.files.swap_remove("data/batches.count")
+    1 => Fs.files["data/batches.count"].truncate(at)
+    else => Fs.files["data/batches.count"][at] ^= 0x40
+  }
+
+  expect saved_events() == events
+  crash(open("data"))
+  expect Fs.files["data/batches.count"] == note
+}
+
+test "whichever write of a sync fails, trying again saves its events once" {
+  var ledger = open("data")
+  ledger.add(event(1, "a", :parity))
+  Fs.failing_changes = [each(0..4)]
+  ledger.sync() catch _ { ledger.sync() }
+  Fs.failing_changes = []
+  expect saved_events() == [event(1, "a", :parity)]
+  expect batch_count.read("data") == 1
+}
