@@ -1,7 +1,9 @@
 // These tests run the real main on a simulated machine.
+import sim
+import time
 import server/scenarios {
   CommandResult, HostProcess, becomes_true, check_concurrent, power_loss, read_file_bytes,
-  remove_file, write_file, run_command, set_disk_fault, start_command, wait,
+  move_clock, remove_file, write_file, run_command, set_disk_fault, start_command, wait,
 }
 
 fn with_tool(scene: fn()) { scenarios.run(main, autostart: false, scene) }
@@ -413,9 +415,12 @@ test "by default, the last day is compared with the day before" with scenarios {
 }
 
 // A slow model of the spec, which keeps plain lists and calls none of the program's code. There
-// are few ports and times, so that reports often tie, repeat and arrive out of order.
+// are few ports and times, so that reports often tie, repeat and arrive out of order. The times
+// are on the edges of hours and windows, and just beside them.
+const offsets: List<Duration> = [0s, 30m, 1h - 1ms, 1h, 1h + 1ms, 90m, 2h - 1ms, 2h]
+
+type Tick = Int where 0 <= it <= 7
 type ModelPort = a | b
-type Second = Int where 0 <= it <= 5
 
 table ModelKind | word: Str {
   drop          | "break"
@@ -425,107 +430,210 @@ table ModelKind | word: Str {
   overrun       | "overrun"
 }
 
-data Report { second: Second, port: ModelPort, kind: ModelKind }
-type Step = report(Report) | flap(Report, end: Second) | restart
-type BreakState = open | recovered(end: Second) | restarted
-data ModelBreak { port: ModelPort, start: Second, state: BreakState = :open }
-type Model { reports: List<Report> = [], breaks: List<ModelBreak> = [] }
+data Report { tick: Tick, port: ModelPort, kind: ModelKind }
+type Stop = end_of_input | kill | power_cut
+type Step = report(Report) | flap(Report, end: Tick) | restart(Stop, at: Tick)
 
-fn stamp(second: Second) -> Text { "2020-01-01T00:00:0{second}.000Z" }
+data ModelEvent { at: Moment, port: ModelPort, word: Text }
+data ModelBreak { port: ModelPort, start: Moment, closed_by: ModelEvent? = none }
+type Model { events: List<ModelEvent> = [], breaks: List<ModelBreak> = [] }
 
-fn Report.line(self) -> Text { "{stamp(@second)} {@port} {@kind.word}" }
+fn moment(tick: Tick) -> Moment { Moment.from_seconds(1_800_000_000) + offsets[tick] }
 
-// Returns whether the report is accepted.
-fn Model.accept(edit self, sent: Report) -> Bool {
-  open_index = @breaks.find_where(known => known.port == sent.port and known.state is :open)
-  if sent.kind is :drop {
-    if open_index is not none { return false }
-    if @breaks.any(known => known.port == sent.port and known.start == sent.second) { return false }
-    @breaks.push(ModelBreak { port: sent.port, start: sent.second })
-  } else if sent.kind is :recovery {
-    index = open_index else return false
-    @breaks[index].state = :recovered(sent.second)
+fn ModelEvent.line(self) -> Text { "{@at} {@port} {@word}" }
+
+fn Model.report_count(self) -> Int { @events.count(event => event.word != "restart") }
+
+// Records the event, or returns why it's refused.
+fn Model.record(edit self, event: ModelEvent) -> Str? {
+  open_index = @breaks.find_where(known => known.port == event.port and known.closed_by is none)
+  if event.word == "break" {
+    if @breaks.any(known => known.port == event.port and known.start == event.at) {
+      return "this break is already recorded"
+    }
+
+    if open_index is not none { return "the port already has a break open" }
+    @breaks.push(ModelBreak { port: event.port, start: event.at })
+  } else if event.word is "recovery" | "restart" {
+    index = open_index else return "the port has no break open"
+    @breaks[index].closed_by = event
   }
 
-  @reports.push(sent)
-  true
+  @events.push(event)
+  none
+}
+
+// Starts a collector at about `near`, and closes the open breaks, in the order that their ports
+// were first heard from. Starting takes a moment, so the exact time is the one thing that the model
+// takes from the program. It has to be between the start and `ready`.
+fn Model.start_collector(edit self, near: Moment) -> HostProcess {
+  move_clock(near - Clock.now())
+  began = Clock.now()
+  process = start_command("collect")
+  wait(5ms)
+  expect process.stdout() == "ready {@report_count()}\n"
+  if @breaks.all(known => known.closed_by is not none) { return process }
+
+  ready_by = Clock.now()
+  last_line = recorded_lines().last() else panic("an open break is an event")
+  at = time.parse(last_line.cut(' ').0) else panic("an event begins with its time")
+  expect began <= at <= ready_by
+  for port in @events.map(event => event.port) {
+    _ = @record(ModelEvent { at, port, word: "restart" })
+  }
+
+  process
 }
 
 // Runs one collector on the reports, and expects it to answer each as the model does.
-fn Model.run_collector(edit self, reports: [Report]) {
-  for edit known in @breaks {
-    if known.state is :open { known.state = :restarted }
-  }
-
-  var input = "", expected: List<Text> = ["ready {@reports.size}"]
+fn Model.run_collector(edit self, started: Moment, reports: [Report], stop: Stop) {
+  process = @start_collector(started)
+  var input = "", expected = "ready {@report_count()}\n"
   for index, sent in reports {
-    input.add("{sent.line()}\n")
-    expected.push(if @accept(sent) { "ok {@reports.size}" } else { "refused line {index + 1}" })
+    event = ModelEvent { at: moment(sent.tick), port: sent.port, word: sent.kind.word }
+    input.add("{event.line()}\n")
+    if @record(event) is some(reason) {
+      expected.add("refused line {index + 1}: {reason}\n")
+    } else {
+      expected.add("ok {@report_count()}\n")
+    }
   }
 
-  output = run_command("collect", input: input).stdout
-  expect output.lines().map(line => line.cut(':').0).join("\n") == expected.join("\n")
+  send(process, input, expected.trim())
+  match stop {
+    :end_of_input => process.close_input()
+    :kill => process.signal(:kill)
+    :power_cut => power_loss()
+  }
+
+  exit_code = if stop is not :end_of_input {
+    137
+  } else if expected.contains("refused") {
+    1
+  } else {
+    0
+  }
+
+  expect process.wait_for_exit(5s) == exit_code
+  expect process.stdout() == expected
+}
+
+fn Model.only(self, port: ModelPort) -> Model {
+  Model {
+    events: @events.filter(event => event.port == port),
+    breaks: @breaks.filter(known => known.port == port),
+  }
 }
 
 fn Model.count_rows(self) -> List<Text> {
   var rows = List<Text>()
   for port in ModelPort.all {
-    own = @reports.filter(sent => sent.port == port)
-    if own.is_empty() { continue }
+    own = @only(port)
+    if own.events.is_empty() { continue }
     var row = "{port}"
     for kind in [ModelKind.drop, :framing, :parity, :overrun] {
-      row.add(" {own.count(sent => sent.kind == kind)}")
+      row.add(" {own.events.count(event => event.word == kind.word)}")
     }
 
-    down = @breaks.first_where(known => known.port == port and known.state is :open)
-    rows.push("{row} {down.map(known => stamp(known.start)) else "-"}")
+    down = own.breaks.first_where(known => known.closed_by is none)
+    rows.push("{row} {down.map(known => "{known.start}") else "-"}")
   }
 
   rows
 }
 
+fn Model.breaks_by_start(self) -> List<ModelBreak> {
+  @breaks.sorted_by(known => (known.start, known.port.name))
+}
+
 fn Model.break_rows(self) -> List<Text> {
-  @breaks.sorted_by(known => (known.start, known.port.name)).map(known => {
-    ending: Text = match known.state {
-      :open => "- - open"
-      :restarted => "restart"
-      :recovered(end) if end < known.start => "{stamp(known.start)} unknown recovery"
-      :recovered(end) => "{stamp(end)} {end - known.start}s recovery"
+  @breaks_by_start().map(known => {
+    ending: Text = match known.closed_by {
+      none => "- - open"
+      some(closer) if closer.at < known.start => "{known.start} unknown {closer.word}"
+      some(closer) => "{closer.at} {time.format_duration(closer.at - known.start)} {closer.word}"
     }
 
-    "{known.port} {stamp(known.start)} {ending}"
+    "{known.port} {known.start} {ending}"
   })
 }
 
-// Returns a table's rows without their padding, or the times that depend on when a restart was.
-fn table_rows(command: Str) -> List<Text> {
-  output = run_command(command).stdout
-  output.lines()[1..].map(line => {
-    cells = line.words().list()
-    if cells.last() == "restart" { "{cells[0]} {cells[1]} restart" } else { cells.join(" ") }
-  })
+fn Model.events_between(self, start: Moment, end: Moment) -> List<ModelEvent> {
+  @events.filter(event => start <= event.at and event.at < end)
 }
 
-test "answers, events, counts and breaks match a plain model" (steps: List<Step>) with scenarios {
+fn Model.hour_lines(self, start: Moment) -> List<Text> {
+  down = @breaks_by_start().filter(known => {
+    known.start < start and not (known.closed_by is some(closer) and closer.at < start)
+  })
+
+  down.map(known => "{start} {known.port} down since {known.start}")
+    + @events_between(start, start + 1h).sorted_by(event => event.at).map(event => event.line())
+}
+
+fn Model.errors_between(self, start: Moment, end: Moment) -> Int {
+  @events_between(start, end).count(event => event.word != "recovery" and event.word != "restart")
+}
+
+fn Model.worse_rows(self, until: Moment, window: Duration) -> List<Text> {
+  var rows = List<(Int, Text)>()
+  for port in ModelPort.all {
+    before = @only(port).errors_between(until - window * 2, until - window)
+    latest = @only(port).errors_between(until - window, until)
+    if latest > before {
+      rows.push((latest - before, "{port} {before} {latest} +{latest - before}"))
+    }
+  }
+
+  rows.sorted_by(row => -row.0).map(row => row.1)
+}
+
+// Returns the lines that a command prints, without their padding.
+fn printed_rows(command: Str) -> List<Text> {
+  result = run_command(command)
+  expect result.exit_code == 0 and result.stderr == ""
+  result.stdout.lines().map(line => line.words().list().join(" "))
+}
+
+fn Model.expect_listings(self, filter: Str) {
+  expect printed_rows("events {filter}") == @events.map(event => event.line())
+  expect printed_rows("counts {filter}")[1..] == @count_rows()
+  expect printed_rows("breaks {filter}")[1..] == @break_rows()
+  for tick in 0..offsets.size {
+    expect printed_rows("hour {moment(tick)} {filter}") == @hour_lines(moment(tick))
+  }
+}
+
+fn Model.expect_trends(self, window: Duration) {
+  for tick in 0..offsets.size {
+    expect printed_rows("worse --window {window} --until {moment(tick)}")[1..]
+      == @worse_rows(moment(tick), window)
+  }
+}
+
+test "every answer and question matches a plain model" (steps: List<Step>, last_stop: Stop)
+    with scenarios {
+  sim.set_max_delay(0ms)  // This keeps the time that a collector takes to start short.
   with_tool(() => {
-    var model = Model {}, pending = List<Report>()
+    var model = Model {}, pending = List<Report>(), started = moment(0)
     for step in steps {
       match step {
         :report(sent) => pending.push(sent)
         :flap(sent, end) => {
           pending.push(Report { ..sent, kind: :drop })
-          pending.push(Report { ..sent, second: end, kind: :recovery })
+          pending.push(Report { ..sent, tick: end, kind: :recovery })
         }
-        :restart => {
-          model.run_collector(pending)
+        :restart(stop, at) => {
+          model.run_collector(started, pending, stop)
           pending.clear()
+          started = moment(at)
         }
       }
     }
 
-    model.run_collector(pending)
-    expect without_restarts(recorded_lines()) == model.reports.map(sent => sent.line())
-    expect table_rows("counts") == model.count_rows()
-    expect table_rows("breaks") == model.break_rows()
+    model.run_collector(started, pending, last_stop)
+    model.expect_listings("")
+    model.only(:a).expect_listings("--port a")
+    for window in [1ms, 30m, 1h] { model.expect_trends(window) }
   })
 }
