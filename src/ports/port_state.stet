@@ -71,6 +71,7 @@ pub fn PortState.record(edit self, kind: Kind, at: Moment) {
       @closed.get(start) is some(closing)
         and (closing.closer is :restart) == (kind is :restart)
         and closing.end == (if at < start { start } else { at })
+        and closing.was_clock_behind == (at < start)
     } else {
       @open_since == start
     }

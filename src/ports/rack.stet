@@ -2,6 +2,7 @@
 pub module
 
 import ./events { Event, Kind }
+import ./histories { closing_of, down_since, has_break, is_lawful, may_follow }
 import ./port_state { PortState }
 
 pub type Rack {
@@ -17,6 +18,26 @@ pub type Rack {
   // No break that was recorded is ever lost.
   claim every event in @history {
     if event.kind is :line_break { state_of(@ports, event.port).has_break(event.at) }
+  }
+
+  // The breaks, open and closed, are just the ones that the events give. So replaying the same
+  // events gives the same breaks.
+  claim every name: Text {
+    state_of(@ports, name).open_since == down_since(@history, name)
+  }
+  claim every name: Text, start: Moment {
+    state_of(@ports, name).closed.get(start) == closing_of(@history, name, start)
+  }
+
+  claim every name: Text, start: Moment {
+    state_of(@ports, name).has_break(start) == has_break(@history, name, start)
+  }
+
+  claim is_lawful(@history)
+
+  // No break is recorded twice.
+  claim every event in @history {
+    if event.kind is :line_break { @history.count(other => other == event) == 1 }
   }
 
 spec fn state_of(ports: Map<Text, PortState>, name: Str) -> PortState {
@@ -35,10 +56,15 @@ spec fn is_tally(state: PortState, name: Str, history: [Event]) -> Bool {
     and state.closed.size == recorded(history, name, :recovery) + recorded(history, name, :restart)
 }
 
-pub fn Rack.new() -> Rack { Rack {} }
+pub fn Rack.new() -> Rack {
+  claim result.history.is_empty()
+
+  Rack {}
+}
 
 pub fn Rack.record(edit self, event: Event) {
   claim fails == (state_of(old @ports, event.port).refusal(event.kind, event.at) is not none)
+  claim succeeds == may_follow(old @history, event)
   claim if fails { identical(self, old self) } else { @history == old @history + [event] }
   claim every name: Text {
     name == event.port or identical(@ports.get(name), (old @ports).get(name))
@@ -61,11 +87,29 @@ pub spec fn Rack.is_settled(self) -> Bool {
   every _, state in @ports { state.open_since is none }
 }
 
+pub spec fn is_closed_at_restart(
+  ports: Map<Text, PortState>,
+  name: Str,
+  start: Moment,
+  now: Moment,
+) -> Bool {
+  state_of(ports, name).closed.get(start) is some(closing)
+    and closing.closer is :restart
+    and closing.end == max(start, now)
+}
+
 // Closes every open break as closed at restart, and returns the events that did so.
 pub fn Rack.settle(edit self, now: Moment) -> List<Event> {
   claim @is_settled()
   claim @history == old @history + result
   claim every event in result { event.kind is :restart and event.at == now }
+
+  // Each break that was open is now closed, and marked as closed at restart.
+  claim every name: Text {
+    if down_since(old @history, name) is some(start) {
+      is_closed_at_restart(@ports, name, start, now)
+    }
+  }
 
   var closings = List<Event>()
   names = @ports.keys()
@@ -73,6 +117,12 @@ pub fn Rack.settle(edit self, now: Moment) -> List<Event> {
     invariant @history == old @history + closings
     invariant every event in closings { event.kind is :restart and event.at == now }
     invariant every other, state in @ports { state.open_since is none or names[index..].has(other) }
+    invariant every other: Text {
+      if down_since(old @history, other) is some(start) {
+        state_of(@ports, other).open_since == start
+          or is_closed_at_restart(@ports, other, start, now)
+      }
+    }
 
     if @ports[name].open_since is none { continue }
     event = Event { at: now, port: name, kind: :restart }

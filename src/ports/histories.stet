@@ -1,0 +1,47 @@
+// What a list of events means, in the spec's terms. Only claims use these, and they share no code
+// with the rules that they judge.
+pub module
+
+import ./events { Event }
+import ./port_state { Closing }
+
+// The start of the port's latest break, unless a recovery or a restart came after it.
+pub spec fn down_since(history: [Event], name: Str) -> Moment? {
+  last = history.last() else return none
+  if last.port == name and last.kind is :line_break { return last.at }
+  if last.port == name and last.kind is :recovery | :restart { return none }
+  down_since(history[..history.size - 1], name)
+}
+
+// How a break was closed: by the first recovery or restart on its port that came while it was open.
+pub spec fn closing_of(history: [Event], name: Str, start: Moment) -> Closing? {
+  last = history.last() else return none
+  earlier = history[..history.size - 1]
+  if closing_of(earlier, name, start) is some(closing) { return closing }
+  if last.port != name or down_since(earlier, name) != start { return none }
+  if last.kind is not :recovery | :restart { return none }
+
+  Closing {
+    end: if last.at < start { start } else { last.at },
+    closer: if last.kind is :restart { :restart } else { :recovery },
+    was_clock_behind: last.at < start,
+  }
+}
+
+pub spec fn has_break(history: [Event], name: Str, start: Moment) -> Bool {
+  history.any(event => event.kind is :line_break and event.port == name and event.at == start)
+}
+
+// Any event may be recorded, unless it would count a break twice, open a second or close none.
+pub spec fn may_follow(history: [Event], event: Event) -> Bool {
+  match event.kind {
+    :line_break =>
+      down_since(history, event.port) is none and not has_break(history, event.port, event.at)
+    :recovery | :restart => down_since(history, event.port) is not none
+    :framing | :parity | :overrun => true
+  }
+}
+
+pub spec fn is_lawful(history: [Event]) -> Bool {
+  every index in 0..history.size { may_follow(history[..index], history[index]) }
+}
