@@ -8,8 +8,13 @@ import bytes
 import error
 import server/wal
 import /src/ports/events { Event }
+import /src/ports/histories { is_lawful, may_follow }
 import /src/ports/rack { Rack }
 import ./batch_count
+
+// Only `sync` adds to the log, and nothing replaces it with a checkpoint.
+claim never uses wal.BlockingLog.append except [Ledger.sync]
+claim never uses wal.BlockingLog.checkpoint_if_due
 
 const log_name = "events"
 
@@ -20,12 +25,41 @@ pub unique type Ledger {
   batches: Size,  // how many the log holds
   pub readonly rack: Rack,
   pub readonly unsynced: List<Event>,
+  pub readonly synced: ProofOnly<List<Event>>,
+}
+  // Each event that the rack has counted is in the log or waiting for it, once and in order.
+  claim @rack.history == @synced + @unsynced
+
+// Whether the log has confirmed a batch of just these events, during the call.
+pub spec fn was_logged(events: [Event]) -> Bool {
+  any wal.BlockingLog.append(_, batch) returned _ {
+    bytes.try_decode<List<Event>>(batch) is some(logged) and logged == events
+  }
 }
 
 // Replays the ledger in `folder`, creating it if needed, and closes the breaks that were left open.
 // Those closings are on disk when it returns. It fails if another process has the ledger open.
 pub fn open(folder: Path) -> Ledger {
   claim if succeeds { result.rack.is_settled() and result.unsynced.is_empty() }
+
+  // The closings that settled this rack are what the log has confirmed, and it was given nothing
+  // else.
+  claim if succeeds {
+    any Rack.settle(settled, _) returned closings {
+      identical(settled, result.rack) and (closings.is_empty() or was_logged(closings))
+    }
+  }
+
+  claim before wal.BlockingLog.append(_, batch) {
+    last Rack.settle returned closings and bytes.try_decode<List<Event>>(batch) == closings
+  }
+
+  claim Rack.settle.calls.size <= 1 and wal.BlockingLog.append.calls.size <= 1
+
+  // They're dated by the clock, and only made once it's known what the log holds.
+  claim before Rack.settle(_, now) {
+    last Clock.now returned now and last wal.BlockingLog.is_ok returned true
+  }
 
   // This comes first, since opening the log would remove what's left of a damaged end.
   check_complete(folder)
@@ -40,14 +74,24 @@ pub fn open(folder: Path) -> Ledger {
     fail error.other("the disk has no room to recover the ledger")
   }
 
+  spec replayed = rack.history
   closings = rack.settle(Clock.now())
-  var ledger = Ledger { log, note: batch_count.open(folder), batches, rack, unsynced: closings }
+  var ledger = Ledger {
+    log,
+    note: batch_count.open(folder),
+    batches,
+    rack,
+    unsynced: closings,
+    synced: proof_only(replayed),
+  }
+
   ledger.sync()
   ledger
 }
 
 // Adds an event, unless its port's rules refuse it. It isn't on disk until `sync`.
 pub fn Ledger.add(edit self, event: Event) {
+  claim succeeds == may_follow(old @rack.history, event)
   claim if succeeds {
     @unsynced == old @unsynced + [event] and @rack.history == old @rack.history + [event]
   } else {
@@ -71,16 +115,24 @@ pub fn Ledger.sync(edit self) {
   }
 
   // Events only stop being unsynced once the log has confirmed those very events.
-  claim if @unsynced != old @unsynced {
-    any wal.BlockingLog.append(_, batch) returned _ {
-      bytes.try_decode<List<Event>>(batch) == old @unsynced
-    }
+  claim if @unsynced != old @unsynced { was_logged(old @unsynced) }
+  claim before wal.BlockingLog.append(_, batch) {
+    bytes.try_decode<List<Event>>(batch) == old @unsynced
   }
 
   claim wal.BlockingLog.append.calls.size <= 1
 
+  // The note counts a batch once the log has confirmed it, and no sooner.
+  claim @batches == old @batches + if wal.BlockingLog.append returned _ { 1 } else { 0 }
+  claim before batch_count.Note.write(_, count) {
+    count == old @batches + if wal.BlockingLog.append returned _ { 1 } else { 0 }
+  }
+
+  claim if succeeds { batch_count.Note.write(count: @batches) returned _ }
+
   if not @unsynced.is_empty() {
     @log.append(bytes.encode(@unsynced))
+    @synced = proof_only(@synced + @unsynced)
     @unsynced.clear()
     @batches += 1
   }
@@ -92,6 +144,8 @@ pub fn Ledger.sync(edit self) {
 // It changes nothing, so it can run beside a collector. If the log has lost its end, this fails
 // only after it has visited the rest, so call `check_complete` first if `visit` can't be undone.
 pub fn read(folder: Path, visit: fn(Event)) -> Rack {
+  claim never uses files except [files.read]
+
   var rack = Rack.new()
   read_batches(folder, batch => replay_batch(edit rack, batch, visit))
   rack
@@ -129,8 +183,15 @@ fn replay_batch(edit rack: Rack, batch: [u8], visit: fn(Event)) -> Bool {
       and rack.history == old rack.history + events
   }
 
+  // A batch is only refused if it's unreadable or breaks a rule, which none that was added does.
+  claim if bytes.try_decode<List<Event>>(batch) is some(events) {
+    result == is_lawful(old rack.history + events)
+  }
+
   events = bytes.try_decode<List<Event>>(batch) else return false
-  for event in events {
+  for index, event in events {
+    invariant rack.history == old rack.history + events[..index]
+
     rack.record(event) catch _ { return false }
     visit(event)
   }
