@@ -216,6 +216,11 @@ test "whatever fails, what was answered is kept, and each break is closed once" 
       answers = process.stdout()
     })
 
+    // A crash isn't taken for damage, and a question shows what was answered even before a restart.
+    seen = without_restarts(recorded_lines())
+    expect seen.size >= 3 + answers.count("ok ")
+    expect seen.join("\n") == storm[..seen.size].join("\n")
+
     restart = collect([])
     expect restart.exit_code == 0
     power_loss()
@@ -252,6 +257,39 @@ test "whatever fails in recovery, twice over, each open break is closed once" wi
     events = recorded_lines()
     expect events.size == 5 and events[..3].join("\n") == storm[..3].join("\n")
     expect events[3].ends_with(" a restart") and events[4].ends_with(" b restart")
+  })
+}
+
+test "whatever fails as a ledger is created, it opens afterward" with scenarios {
+  with_tool(() => {
+    answers = simulate(() => collect(storm[..1]).stdout)
+    restart = collect([])
+    expect restart.exit_code == 0
+
+    events = recorded_lines()
+    if answers.contains("ok 1") or restart.stdout != "ready 0\n" {
+      expect restart.stdout == "ready 1\n"
+      expect events.size == 2 and events[0] == storm[0] and events[1].ends_with(" a restart")
+    } else {
+      expect events.is_empty()
+    }
+  })
+}
+
+test "a collector that can't save a restart's closings takes no reports" with scenarios {
+  with_tool(() => {
+    process = start_command("collect")
+    send(process, lines(storm[..3]), "ok 3")
+    if each(true, false) { power_loss() } else { process.signal(:kill) }
+    expect process.wait_for_exit(5s) == 137
+
+    set_disk_fault(each(:full, :error))
+    result = collect(storm[3..])
+    expect result.exit_code == 3 and result.stdout == ""
+
+    set_disk_fault(:ok)
+    expect collect([]).stdout == "ready 3\n"
+    expect_each_break_closed_once(recorded_lines())
   })
 }
 

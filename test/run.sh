@@ -46,6 +46,22 @@ tail -n "+$((saved + 1))" feed | "$PROGRAM" collect > answers || [ $? = 1 ]
 [ "$("$PROGRAM" hour 2020-01-01T00 | wc -l)" -eq $((1000002 - open)) ]
 [ "$("$PROGRAM" worse --until 2020-01-02T00:00:00Z | grep -c '+4000$')" -eq 200 ]
 
+# A copy that was cut short is refused, and left as it is.
+cp -R data short
+for log in short/events.0 short/events.1; do
+  head -c 1000000 "$log" > part
+  mv part "$log"
+done
+cksum short/* > sums
+for command in events counts collect; do
+  code=0
+  "$PROGRAM" --data short "$command" < /dev/null > output 2> complaint || code=$?
+  [ "$code" = 3 ]
+  [ ! -s output ]
+  grep -q damaged complaint
+done
+cksum short/* | cmp - sums
+
 # Output that's lost is reported.
 if [ -c /dev/full ]; then
   for command in events breaks collect; do
