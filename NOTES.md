@@ -32,7 +32,8 @@
 - Times are kept to the microsecond, and shown in UTC. An hour or a window includes its start but not
   its end.
 - A port's name is any printable text without spaces, compared exactly. Blank lines get no answer.
-- Only one collector can have a ledger open. If it can't save a report, it stops without answering.
+- Only one collector can have a ledger open. If it can't save a report, or write the count of
+  batches after it, it stops without answering.
 - A question that's asked beside a collector may show reports that are about to be answered.
 - A damaged ledger is refused and left as it is. That includes one that has lost its end, within the
   limits that README.md gives. A write that a crash tore was never answered, and is dropped at the next

@@ -72,20 +72,38 @@ The loss of the log's end goes unnoticed in two cases:
 To back a ledger up, stop the collector and copy the whole folder.
 
 ## What's proved, and what's tested
-Proved, of the state that the collector and the questions work from:
+Proved, of the ports' state that the collector and the questions work from:
 - A port's counts equal the events recorded for it.
-- Every recorded break is counted once, and is either open or closed. A port has at most one open.
-- Only a recovery or a restart closes a break. It's marked with which, and then never changes.
-- A break never ends before it starts.
-- No break is open when the collector begins to take reports.
-- The collector prints no answer while an event that it accepted is still waiting for the log to
-  confirm it.
+- A break is recorded once and counted once, and is either open or closed. A port has at most one open.
+- A break is closed by the first recovery or restart on its port that follows it, and then never
+  changes. It's marked with which, and ends at that event's time. If that's before its start, it ends
+  at its start and is marked as of unknown length. So it never ends before it starts.
+- An event is refused only if it would count a break twice, open a second or close none.
 
-Only tested:
-- That replay after a crash gives the synced events in their order, and that a restart's closings reach
-  the disk exactly once. The real program is run under simulated kills, power cuts and disk faults, and
-  the built one is killed during a million reports.
-- Reading reports, the wording of answers, and all that the questions print. Answers, `events`, `counts`
-  and `breaks` are also compared with a plain model, on generated reports and restarts.
+Proved, of the collector:
+- Before it takes a report, each open break is closed at restart, at the clock's time, and the log has
+  confirmed just those closings, as one batch.
+- A line that it takes up gets `ok` exactly if it can be read and the rules allow it. That report is
+  then added, and a refused line adds nothing.
+- Each `ok` that's printed stands for one added report, in order, and has that report's number. No
+  answer is printed until the log has confirmed every event that was added.
+- The batches that it gives the log decode to the added events, in their order.
 
-Checked on every replay: the log's checksums, and that each saved event obeys the port rules.
+Proved, of replay: a batch that can be read and that obeys the rules is accepted, and its events are
+applied in order. Reading the ledger for a question changes no file.
+
+The proofs cover one run, and stop at the calls to the log. These are only tested:
+- That replay after a crash gives the synced events in their order, that the collector and the
+  questions start from that replay, and so that a restart's closings reach the disk exactly once. The
+  real program is run under simulated kills, power cuts, disk faults and races, and the built one is
+  killed during a million reports.
+- That damage is refused, and that a crash isn't taken for damage. A small log is cut at every length,
+  and has each of its batches' bytes changed.
+- Turning a line into a report, that every line that isn't blank is taken up and answered, the reason
+  and line number in a refusal, and the exit codes.
+- All that the questions print. The answers and all five questions are compared with a plain model, on
+  generated reports, kills, power cuts and restarts. The model reads each restart's exact time from the
+  ledger, and checks that it's between the collector's start and its `ready`.
+
+Checked on every replay: the log's checksums, that it has as many batches as batches.count says, and
+that each saved event obeys the port rules.
