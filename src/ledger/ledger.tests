@@ -147,3 +147,26 @@ test "whichever write of a sync fails, trying again saves its events once" {
   expect saved_events() == [event(1, "a", :parity)]
   expect batch_count.read("data") == 1
 }
+
+// Its port's name is so long that a few of these are more than the log reads at once.
+fn large_event(second: Int) -> Event { event(second, "p".repeat(100_000), :parity) }
+
+test "a reading goes on while a collector recovers the ledger" {
+  events = List.filled_by(6, second => large_event(second))
+  var ledger = open("data")
+  for added in events {
+    ledger.add(added)
+    ledger.sync()
+  }
+
+  crash(ledger)
+  Disk.restart(0)
+
+  var seen = List<Moment>()
+  _ = read("data", saved => {
+    if seen.is_empty() { crash(open("data")) }
+    seen.push(saved.at)
+  })
+
+  expect seen == events.map(added => added.at)
+}
