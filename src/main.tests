@@ -18,6 +18,16 @@ fn send(process: HostProcess, text: Str, answer: Str) {
   expect becomes_true(5s, () => process.stdout().ends_with("{answer}\n"))
 }
 
+type Stop = end_of_input | kill | power_cut
+
+fn stop_collector(process: HostProcess, stop: Stop) {
+  match stop {
+    :end_of_input => process.close_input()
+    :kill => process.signal(:kill)
+    :power_cut => power_loss()
+  }
+}
+
 test "each line is answered, and a refused one doesn't stop the rest" with scenarios {
   with_tool(() => {
     result = collect([
@@ -300,14 +310,20 @@ test "two collectors that start at once close a break once" with scenarios {
   })
 }
 
-test "a question beside a collector sees all of a batch or none" with scenarios {
+test "a question beside a collector is answered, with all of a batch or none" with scenarios {
   with_tool(() => {
-    _ = collect([storm[2]])
+    earlier = start_command("collect")
+    send(earlier, lines([storm[2]]), "ok 1")
+    stop_collector(earlier, each(Stop.all))
+    expect earlier.wait_for_exit(5s) is not none
+
     input = lines(storm[3..])
+    question: Str =
+      each("events", "counts", "breaks", "hour 2027-01-07T08", "worse --until 2027-01-07T09:00:00Z")
     if each(true, false) {
-      check_concurrent("collect", "events", reads: ["events"], busy: ["busy"], first_input: input)
+      check_concurrent("collect", question, reads: ["events"], first_input: input)
     } else {
-      check_concurrent("events", "collect", reads: ["events"], busy: ["busy"], second_input: input)
+      check_concurrent(question, "collect", reads: ["events"], second_input: input)
     }
   })
 }
@@ -469,7 +485,6 @@ table ModelKind | word: Str {
 }
 
 data Report { tick: Tick, port: ModelPort, kind: ModelKind }
-type Stop = end_of_input | kill | power_cut
 type Step = report(Report) | flap(Report, end: Tick) | restart(Stop, at: Tick)
 
 data ModelEvent { at: Moment, port: ModelPort, word: Text }
@@ -538,12 +553,7 @@ fn Model.run_collector(edit self, started: Moment, reports: [Report], stop: Stop
   }
 
   send(process, input, expected.trim())
-  match stop {
-    :end_of_input => process.close_input()
-    :kill => process.signal(:kill)
-    :power_cut => power_loss()
-  }
-
+  stop_collector(process, stop)
   exit_code = if stop is not :end_of_input {
     137
   } else if expected.contains("refused") {

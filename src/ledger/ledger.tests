@@ -67,15 +67,19 @@ test "a log that can't be read, or that breaks the rules, counts as damaged" {
   expect open("data") fails error.Error { cause: :damaged, .. }
 }
 
-// Saves three batches of one event each, and returns the events.
-fn save_three_batches() -> List<Event> {
-  events: List<Event> = [event(1, "a", :parity), event(2, "a", :framing), event(3, "z", :overrun)]
-  var ledger = open("data")
+// Saves each event as a batch of its own.
+fn save_each(edit ledger: Ledger, events: [Event]) {
   for added in events {
     ledger.add(added)
     ledger.sync()
   }
+}
 
+// Saves three batches of one event each, and returns the events.
+fn save_three_batches() -> List<Event> {
+  events: List<Event> = [event(1, "a", :parity), event(2, "a", :framing), event(3, "z", :overrun)]
+  var ledger = open("data")
+  save_each(edit ledger, events)
   crash(ledger)
   events
 }
@@ -154,11 +158,7 @@ fn large_event(second: Int) -> Event { event(second, "p".repeat(100_000), :parit
 test "a reading goes on while a collector recovers the ledger" {
   events = List.filled_by(6, second => large_event(second))
   var ledger = open("data")
-  for added in events {
-    ledger.add(added)
-    ledger.sync()
-  }
-
+  save_each(edit ledger, events)
   crash(ledger)
   Disk.restart(0)
 
@@ -169,4 +169,30 @@ test "a reading goes on while a collector recovers the ledger" {
   })
 
   expect seen == events.map(added => added.at)
+}
+
+// A batch whose sync failed is taken out of the log again, and the next one takes its place.
+test "a reading never mixes a batch that was taken back with the ones that replaced it" {
+  kept = List.filled_by(each(1, 6), second => large_event(second))
+  var ledger = open("data")
+  save_each(edit ledger, kept)
+  before = copy Fs.files
+  save_each(edit ledger, [event(10, "a", :parity)])
+  crash(ledger)
+  Fs.files["data/batches.count"] = before["data/batches.count"]
+
+  var seen = List<Int>()
+  replace_after = each(1..=kept.size + 1)
+  _ = read("data", saved => {
+    seen.push(saved.at.seconds())
+    if seen.size == replace_after {
+      Fs.files["data/events.0"] = concat([before["data/events.0"].trim_chars("\0"), "torn"])
+      var next = open("data")
+      save_each(edit next, [event(20, "b", :line_break), event(21, "b", :recovery)])
+      crash(next)
+    }
+  })
+
+  first = kept.map(added => added.at.seconds())
+  expect seen == first + [10] or seen == first + [20, 21]
 }
