@@ -34,7 +34,9 @@
 - A port's name is any printable text without spaces, compared exactly. Blank lines get no answer.
 - Only one collector can have a ledger open. If it can't save a report, or write the count of
   batches after it, it stops without answering.
-- A question that's asked beside a collector may show reports that are about to be answered.
+- A question that's asked beside a collector may show reports that are about to be answered. If the
+  collector starts meanwhile, the question goes on. It gives up, with exit code 3, at the tenth start
+  that interrupts it.
 - A damaged ledger is refused and left as it is. That includes one that has lost its end, within the
   limits that README.md gives. A write that a crash tore was never answered, and is dropped at the next
   start.

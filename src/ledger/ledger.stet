@@ -4,6 +4,7 @@
 // The log is the history itself, so it never gets a checkpoint.
 pub module
 
+import backoff
 import bytes
 import error
 import server/wal
@@ -156,7 +157,27 @@ pub fn check_complete(folder: Path) {
   read_batches(folder, _ => true) catch error.Error { cause: :missing, .. } {}
 }
 
+// Passes each batch to `replay`, once and in order. A collector that starts meanwhile may trim the
+// log or move it to its other file, which interrupts the reading. The next try skips what was
+// replayed. That's safe because every batch but the last keeps its place for good, and a try that
+// gets as far as the last one is finished.
 fn read_batches(folder: Path, replay: fn([u8]) -> Bool) {
+  var replayed = 0, retries = backoff.Backoff.new(max_attempts: 10, first_delay: 10ms)
+  loop {
+    var found = 0
+    return try_read_batches(folder, batch => {
+      found += 1
+      if found <= replayed { return true }
+      replayed = found
+      replay(batch)
+    }) catch e {
+      if e.cause is :busy and retries.wait() { continue }
+      fail e
+    }
+  }
+}
+
+fn try_read_batches(folder: Path, replay: fn([u8]) -> Bool) {
   // The note is read before the log, or a collector could move it past what was read.
   confirmed = batch_count.read(folder)
   var found = 0
