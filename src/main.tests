@@ -435,6 +435,25 @@ test "an hour has the breaks that it began with, and then its events by time" wi
   })
 }
 
+test "a port isn't down until a restart if it had a later break before then" with scenarios {
+  with_tool(() => {
+    _ = collect(["2027-01-07T07:00:00Z ttyS0 break"])
+    move_clock((time.parse("2027-01-07T12:00:00Z") else panic("it's a time")) - Clock.now())
+
+    // The feeder kept these while the collector was away.
+    _ = collect([
+      "2027-01-07T07:10:00Z ttyS0 recovery",
+      "2027-01-07T08:30:00Z ttyS0 break",
+      "2027-01-07T09:30:00Z ttyS0 recovery",
+    ])
+    expect_output("hour 2027-01-07T09", [
+      "2027-01-07T09:00:00.000Z ttyS0 down since 2027-01-07T08:30:00.000Z",
+      "2027-01-07T09:30:00.000Z ttyS0 recovery",
+    ])
+    expect_output("hour 2027-01-07T10", [])
+  })
+}
+
 test "a port is worse if its latest window has more errors than the one before" with scenarios {
   with_tool(() => {
     _ = collect([
