@@ -629,9 +629,18 @@ fn Model.events_between(self, start: Moment, end: Moment) -> List<ModelEvent> {
   @events.filter(event => start <= event.at and event.at < end)
 }
 
+// Whether, for all that the ledger knows, the line was still down from this break at `at`.
+fn Model.lasts_until(self, known: ModelBreak, at: Moment) -> Bool {
+  if known.start >= at { return false }
+  closer = known.closed_by else return true
+  has_dropped_again = @only(known.port).breaks.any(later => known.start < later.start < at)
+  at <= closer.at and not (closer.word == "restart" and has_dropped_again)
+}
+
 fn Model.hour_lines(self, start: Moment) -> List<Text> {
-  down = @breaks_by_start().filter(known => {
-    known.start < start and not (known.closed_by is some(closer) and closer.at < start)
+  lasting = @breaks_by_start().filter(known => @lasts_until(known, start))
+  down = lasting.filter(known => {
+    not lasting.any(later => later.port == known.port and later.start > known.start)
   })
 
   down.map(known => "{start} {known.port} down since {known.start}")
@@ -667,7 +676,14 @@ fn Model.expect_listings(self, filter: Str) {
   expect printed_rows("counts {filter}")[1..] == @count_rows()
   expect printed_rows("breaks {filter}")[1..] == @break_rows()
   for tick in 0..offsets.size {
-    expect printed_rows("hour {moment(tick)} {filter}") == @hour_lines(moment(tick))
+    rows = printed_rows("hour {moment(tick)} {filter}")
+
+    // Whatever the model says, a port never has two breaks open at once.
+    for port in ModelPort.all {
+      expect rows.count(row => row.contains(" {port} down since ")) <= 1
+    }
+
+    expect rows == @hour_lines(moment(tick))
   }
 }
 
