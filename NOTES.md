@@ -26,6 +26,8 @@
 - A break that's closed at restart ends at the time of the restart, by the collector's clock. A
   recovery that's reported for it afterward is refused. If the line is still down, report a new break.
 - Until that restart, the questions show the break as open.
+- An hour begins with at most one break for each port: the latest that hadn't ended. A break that was
+  closed at restart doesn't count as lasting past the start of the port's next break.
 - A recovery on a port with no open break is refused. A refused line is not recorded.
 - A break counts as one error, at its start. Recoveries and restarts aren't errors.
 - Reports may arrive out of order of time, and are applied in the order that they arrive.

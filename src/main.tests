@@ -454,6 +454,24 @@ test "a port isn't down until a restart if it had a later break before then" wit
   })
 }
 
+test "of breaks whose times overlap, an hour begins with the latest that lasted" with scenarios {
+  with_tool(() => {
+    _ = collect([
+      "2027-01-07T08:30:00Z ttyS0 break",
+      "2027-01-07T09:00:00Z ttyS0 recovery",
+      "2027-01-07T07:00:00Z ttyS0 break",
+      "2027-01-07T12:00:00Z ttyS0 recovery",
+    ])
+    expect_output("hour 2027-01-07T09", [
+      "2027-01-07T09:00:00.000Z ttyS0 down since 2027-01-07T08:30:00.000Z",
+      "2027-01-07T09:00:00.000Z ttyS0 recovery",
+    ])
+    expect_output("hour 2027-01-07T10", [
+      "2027-01-07T10:00:00.000Z ttyS0 down since 2027-01-07T07:00:00.000Z",
+    ])
+  })
+}
+
 test "a port is worse if its latest window has more errors than the one before" with scenarios {
   with_tool(() => {
     _ = collect([

@@ -3,8 +3,9 @@ pub module
 
 import time
 import /src/ports/events { Event }
+import /src/ports/port_state { PortState }
 import /src/ports/rack { Rack }
-import ./listings { Break }
+import ./listings
 
 // Sixty minutes, which include their start but not their end.
 pub data Hour { start: Moment }
@@ -24,21 +25,35 @@ pub Hour is FromText {
 
 pub fn Hour.has(self, at: Moment) -> Bool { @start <= at < @start + 1h }
 
-// Lists the breaks that the hour began with, and then its `events` in order of time. A port that's
-// down for the whole hour has no event in it, and would otherwise look healthy.
+// Lists the ports that were down as the hour began, and then its `events` in order of time. A port
+// that's down for the whole hour has no event in it, and would otherwise look healthy.
 pub fn Hour.story(self, rack: Rack, chosen: Str?, events: [Event]) -> Text {
-  var story = ""
-  for earlier in listings.breaks_of(rack, chosen) {
-    if was_down_at(earlier, @start) {
-      story.add("{@start} {earlier.port} down since {earlier.start}\n")
+  var down = List<(Moment, Text)>()
+  for port, state in rack.ports {
+    if listings.is_chosen(port, chosen) and down_since(state, @start) is some(since) {
+      down.push((since, port))
     }
   }
 
+  var story = ""
+  for (since, port) in down.sorted() { story.add("{@start} {port} down since {since}\n") }
   for event in events.sorted_by(event => event.at) { story.add("{listings.event_line(event)}\n") }
   story
 }
 
-fn was_down_at(earlier: Break, at: Moment) -> Bool {
-  if earlier.closing is some(closing) and closing.end < at { return false }
-  earlier.start < at
+// Returns the start of the break that the port was in at `at`, or of the latest if several overlap.
+fn down_since(state: PortState, at: Moment) -> Moment? {
+  var starts = state.closed.keys()
+  if state.open_since is some(start) { starts.push(start) }
+  starts.retain(start => start < at)
+  latest = try starts.max()
+
+  starts.retain(start => {
+    closing = state.closed.get(start) else return true
+
+    // A restart doesn't say when the line came back, but a later break shows that it had.
+    at <= closing.end and (closing.closer is :recovery or start == latest)
+  })
+
+  starts.max()
 }

@@ -30,10 +30,10 @@ pub fn counts_table(rack: Rack, chosen: Str?) -> Text {
   unicode.format_table(rows, [:left, :right, :right, :right, :right])
 }
 
-internal data Break { port: Text, start: Moment, closing: Closing? }
+data Break { port: Text, start: Moment, closing: Closing? }
 
 // Returns the breaks, open ones too, in order of their starts.
-internal fn breaks_of(rack: Rack, chosen: Str?) -> List<Break> {
+fn breaks_of(rack: Rack, chosen: Str?) -> List<Break> {
   var breaks = List<Break>()
   for port, state in rack.ports {
     if not is_chosen(port, chosen) { continue }
