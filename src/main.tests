@@ -213,12 +213,15 @@ test "whatever fails, what was answered is kept, and each break is closed once" 
     expect collect(storm[..3]).exit_code == 0
 
     // The faults strike while it settles those breaks, and as it records each batch.
-    var answers = ""
+    var answers = "", sent = 3, was_held_up = false
     simulate(() => {
       process = start_command("collect")
       for batch in storm[3..].chunks(2) {
         wait(1s)
-        if process.exit_code() is none { process.type_text(lines(batch)) }
+        if process.exit_code() is not none { break }
+        if 3 + process.stdout().count("ok ") < sent { was_held_up = true }
+        process.type_text(lines(batch))
+        sent += batch.size
       }
 
       process.close_input()
@@ -239,7 +242,11 @@ test "whatever fails, what was answered is kept, and each break is closed once" 
     reports = without_restarts(events)
     answered = 3 + answers.count("ok ")
     expect restart.stdout == "ready {reports.size}\n"
-    expect answered <= reports.size <= answered + 2  // A batch may be saved but not yet answered.
+
+    // One batch may be saved but not yet answered. It's the next two reports, unless the collector
+    // was held up until more had been sent.
+    expect answered <= reports.size <= sent and reports.size is 3 | 5 | 7 | 8
+    expect reports.size <= answered + 2 or was_held_up
     expect reports.join("\n") == storm[..reports.size].join("\n")
     expect_each_break_closed_once(events)
   })
