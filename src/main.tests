@@ -399,6 +399,16 @@ test "a ledger that has lost answered reports is refused, and left as it is" wit
   })
 }
 
+test "a missing file of the log is named, and isn't taken for lost batches" with scenarios {
+  with_tool(() => {
+    _ = record_five_batches()
+    remove_file(each("data/events.0", "data/events.1"))
+    expect_refused_as_damaged()
+    expect run_command(each("counts", "collect")).stderr
+      == "line-ledger: the ledger is damaged: events.0 or events.1 is missing\n"
+  })
+}
+
 test "removing the count accepts what's left of a ledger that was cut short" with scenarios {
   with_tool(() => {
     write_file("data/events.0", record_five_batches()[..100])
