@@ -185,16 +185,19 @@ fn try_read_batches(folder: Path, replay: fn([u8]) -> Bool) {
     found += 1
     replay(batch)
   }) catch e {
-    fail if e.cause is :missing and confirmed > 0 { lost_batches(found, confirmed) } else { e }
+    if e.cause is :missing and confirmed > 0 {
+      fail damaged("the ledger is damaged: events.0 or events.1 is missing")
+    }
+
+    fail e
   }
 
-  if found < confirmed { fail lost_batches(found, confirmed) }
+  if found < confirmed {
+    fail damaged("the ledger is damaged: only {found} of its {confirmed} batches are left")
+  }
 }
 
-fn lost_batches(found: Int, confirmed: u64) -> error.Error {
-  reason: error.Sentence = "the ledger is damaged: only {found} of its {confirmed} batches are left"
-  error.new_with_cause(500, reason, :damaged)
-}
+fn damaged(reason: error.Sentence) -> error.Error { error.new_with_cause(500, reason, :damaged) }
 
 // Replay goes through the same rules as new events. Returns false if the batch can't be read or
 // breaks a rule, which the log then reports as damage.
