@@ -85,6 +85,10 @@ fn print_worsening(folder: Path, period: Period) {
 }
 
 fn run(folder: Path, command: Command) -> Exit {
+  // A question changes no file, so asking one can't close a break.
+  claim never uses files except [files.read, collector.collect]
+  claim before collector.collect(_) { command is :collect }
+
   match command {
     :collect => if collector.collect(folder) > 0 { return :lines_refused }
     :events(filter) => print_events(folder, filter.port)

@@ -62,7 +62,15 @@ pub fn open(folder: Path) -> Ledger {
     last Clock.now returned now and last wal.BlockingLog.is_ok returned true
   }
 
-  // This comes first, since opening the log would remove what's left of a damaged end.
+  // The check comes first, since opening the log would remove what's left of a damaged end.
+  claim before wal.open_blocking(_, _, _) { check_complete returned _ }
+
+  // What's settled is the state that the replay left, so a break that was replayed isn't forgotten.
+  claim before Rack.settle(rack, _) {
+    not replay_batch called
+      or (last replay_batch(replayed, _, _) returned _ and identical(replayed, rack))
+  }
+
   check_complete(folder)
 
   var rack = Rack.new(), batches: Size = 0
