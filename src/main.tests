@@ -1,4 +1,5 @@
 // These tests run the real main on a simulated machine.
+import codec
 import sim
 import time
 import server/scenarios {
@@ -420,6 +421,40 @@ test "removing the count accepts what's left of a ledger that was cut short" wit
     remove_file("data/batches.count")
     expect_output("events", five_reports[..2])
     expect collect([]).stdout == "ready 2\n"
+  })
+}
+
+// A log that the built program wrote, without its padding, and its count. It has two batches.
+const saved_log: List<Str> = [
+  "0a323138343231333439362031200a0a3336383637333538323820313520a603503bad424269c0097f1e01ea",
+  "541c676406457474795330c0abe11e80bb4525676406457474795330c0bd061e007f0f276764064574747953",
+  "31c0e3861e0006a32a676406457474795331c079f81e008d362e676406457474795331c0097f1e0084026b67",
+  "64064574747953310a0a3230393237373230302031343120a103503bad424269c070ef1e6e46684978640645",
+  "74747953310a0a353035343733363031203d3138320a",
+]
+
+const saved_count = "020000000000000014d80727"
+
+fn from_hex(digits: Str) -> List<u8> { codec.from_hex(digits) else panic("a sample is in hex") }
+
+test "a ledger that an earlier build saved can be read, and its count still holds" with scenarios {
+  with_tool(() => {
+    log = from_hex(saved_log.join(""))
+    write_file("data/events.0", log)
+    write_file("data/events.1", "\n{"-".repeat(62)}\n")
+    write_file("data/batches.count", from_hex(saved_count))
+    expect_output("events", [
+      "2027-01-06T13:58:00.000001Z ttyS0 break",
+      "2027-01-06T14:00:30.000Z ttyS0 recovery",
+      "2027-01-06T14:01:00.000Z ttyS1 framing",
+      "2027-01-06T14:02:00.000Z ttyS1 parity",
+      "2027-01-06T14:03:00.000Z ttyS1 overrun",
+      "2027-01-06T14:20:00.000Z ttyS1 break",
+      "2027-01-07T10:27:30.687598Z ttyS1 restart",
+    ])
+
+    write_file("data/events.0", log[..150])
+    expect run_command("events").stderr.ends_with("only 1 of its 2 batches are left\n")
   })
 }
 

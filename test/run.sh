@@ -70,3 +70,8 @@ if [ -c /dev/full ]; then
     [ "$code" = 4 ]
   done
 fi
+
+# A question whose reader has had enough ends quietly, as other tools do.
+{ "$PROGRAM" events 2> complaint || echo $? > code; } | head -n 1 > /dev/null
+[ "$(cat code)" = 141 ]
+[ ! -s complaint ]

@@ -3,6 +3,14 @@ test "a report has a time in any zone, a port and a kind" {
     == Event { at: Moment.from_ms(2500), port: "rack1/ttyS0", kind: :line_break }
 }
 
+// From the year 0 to the year 9999.
+type Micros = Int where -62_167_219_200_000_000 <= it < 253_402_300_800_000_000
+
+test "any time is kept to the microsecond" (micros: Micros) {
+  at = Moment.epoch() + micros * 1us
+  expect parse_report("{at} ttyS0 parity").at == at
+}
+
 test "each mistake is named" {
   expect parse_report("1970-01-01T00:00:00Z a") fails :bad_shape
   expect parse_report("1970-01-01T00:00:00Z a parity 3") fails :bad_shape
