@@ -47,15 +47,19 @@ These only read, and can run beside the collector. All but `worse` take `--port 
     port   before  latest  rise
     ttyS1       0       2    +2
 
+A break that was closed by `restart` is timed up to that restart. The line may have come back sooner.
+
 `worse` lists the ports with more errors in the latest window than in the one before, by default the
 last 24 hours. `counts` totals each port's errors, and `events` lists every event as it was recorded.
 
 The ledger is in ./data, or the folder that `--data DIR` names. The exit code is 1 if a line was
 refused, 2 for a wrong command line, 3 if the ledger is missing, in use, damaged or can't be written,
-and 4 if standard input or output fails.
+and 4 if standard input or output fails. A question whose reader stops early, as `head` does, ends
+quietly with 141.
 
 Every command replays the whole history. Three million events take 70 MB on disk, about two seconds to
-record, and under a second to replay.
+record, and under a second to replay. A start after a crash may copy the log, and then needs that much
+free space again.
 
 ## Damage and backups
 Every command refuses a damaged ledger, and leaves it as it is. Reports that arrive together are saved
@@ -75,14 +79,15 @@ To back a ledger up, stop the collector and copy the whole folder.
 Proved, of the ports' state that the collector and the questions work from:
 - A port's counts equal the events recorded for it.
 - A break is recorded once and counted once, and is either open or closed. A port has at most one open.
+  That's by the order in which reports arrive, so the times of a port's breaks can still overlap.
 - A break is closed by the first recovery or restart on its port that follows it, and then never
   changes. It's marked with which, and ends at that event's time. If that's before its start, it ends
   at its start and is marked as of unknown length. So it never ends before it starts.
 - An event is refused only if it would count a break twice, open a second or close none.
 
 Proved, of the collector:
-- Before it takes a report, each open break is closed at restart, at the clock's time, and the log has
-  confirmed just those closings, as one batch.
+- Before it takes a report, each break that the replay left open is closed at restart, at the clock's
+  time, and the log has confirmed just those closings, as one batch.
 - A line that it takes up gets `ok` exactly if it can be read and the rules allow it. That report is
   then added, and a refused line adds nothing.
 - Each `ok` that's printed stands for one added report, in order, and has that report's number. No
@@ -90,13 +95,14 @@ Proved, of the collector:
 - The batches that it gives the log decode to the added events, in their order.
 
 Proved, of replay: a batch that can be read and that obeys the rules is accepted, and its events are
-applied in order. Reading the ledger for a question changes no file.
+applied in order. A question changes no file.
 
 The proofs cover one run, and stop at the calls to the log. These are only tested:
 - That replay after a crash gives the synced events in their order, that the collector and the
-  questions start from that replay, and so that a restart's closings reach the disk exactly once. The
+  questions replay all of them, and so that a restart's closings reach the disk exactly once. The
   real program is run under simulated kills, power cuts, disk faults and races, and the built one is
   killed during a million reports.
+- That a question gets each event once, even if a collector starts while it's reading.
 - That damage is refused, and that a crash isn't taken for damage. A small log is cut at every length,
   and has each of its batches' bytes changed.
 - Turning a line into a report, that every line that isn't blank is taken up and answered, the reason
