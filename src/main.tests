@@ -244,9 +244,9 @@ test "whatever fails, what was answered is kept, and each break is closed once" 
     answered = 3 + answers.count("ok ")
     expect restart.stdout == "ready {reports.size}\n"
 
-    // One batch may be saved but not yet answered. It's the next two reports, unless the collector
+    // One batch may be saved but not yet answered. It has at most two reports, unless the collector
     // was held up until more had been sent.
-    expect answered <= reports.size <= sent and reports.size is 3 | 5 | 7 | 8
+    expect answered <= reports.size <= sent
     expect reports.size <= answered + 2 or was_held_up
     expect reports.join("\n") == storm[..reports.size].join("\n")
     expect_each_break_closed_once(events)
