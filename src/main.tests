@@ -154,6 +154,86 @@ test "breaks show how long they lasted, and how they were closed" with scenarios
   })
 }
 
+test "a repeated recovery leaves a later break open, in this run or the next" with scenarios {
+  with_tool(() => {
+    first = collect([
+      "2026-12-01T09:00:00Z s0 break",
+      "2026-12-01T09:05:00Z s0 recovery",
+      "2026-12-01T10:00:00Z s0 break",
+      "2026-12-01T09:05:00Z s0 recovery",
+      "2026-12-01T11:25:00Z s0 recovery",
+    ])
+    expect first.exit_code == 1
+    expect first.stdout == lines([
+      "ready 0",
+      "ok 1",
+      "ok 2",
+      "ok 3",
+      "refused line 4: this recovery is already recorded",
+      "ok 4",
+    ])
+
+    second = collect([
+      "2026-12-01T11:25:00Z s0 recovery",
+      "2026-12-01T12:00:00Z s0 break",
+      "2026-12-01T10:05:00+01:00 s0 recovery",
+      "2026-12-01T11:25:00.000Z s0 recovery",
+      "2026-12-01T12:30:00Z s0 recovery",
+    ])
+    expect second.exit_code == 1
+    expect second.stdout == lines([
+      "ready 4",
+      "refused line 1: the port has no break open",
+      "ok 5",
+      "refused line 3: this recovery is already recorded",
+      "refused line 4: this recovery is already recorded",
+      "ok 6",
+    ])
+    expect_output("breaks", [
+      "port  start                     end                        lasted  closed by",
+      "s0    2026-12-01T09:00:00.000Z  2026-12-01T09:05:00.000Z     5m0s  recovery",
+      "s0    2026-12-01T10:00:00.000Z  2026-12-01T11:25:00.000Z  1h25m0s  recovery",
+      "s0    2026-12-01T12:00:00.000Z  2026-12-01T12:30:00.000Z    30m0s  recovery",
+    ])
+  })
+}
+
+test "a recovery is a repeat by its port and the time that it was reported with" with scenarios {
+  with_tool(() => {
+    result = collect([
+      "2026-12-01T09:00:00Z a break",
+      "2026-12-01T09:05:00Z a recovery",
+      "2026-12-01T09:05:00Z a break",
+      "2026-12-01T09:05:00Z a recovery",  // not before the break's start
+      "2026-12-01T10:00:00Z b break",
+      "2026-12-01T09:05:00Z b recovery",  // only another port has it
+      "2026-12-01T11:00:00Z b break",
+      "2026-12-01T09:05:00Z b recovery",
+      "2026-12-01T10:00:00Z b recovery",  // a break ends then, but no recovery said so
+    ])
+    expect result.exit_code == 1
+    expect result.stdout == lines([
+      "ready 0",
+      "ok 1",
+      "ok 2",
+      "ok 3",
+      "ok 4",
+      "ok 5",
+      "ok 6",
+      "ok 7",
+      "refused line 8: this recovery is already recorded",
+      "ok 8",
+    ])
+    expect_output("breaks", [
+      "port  start                     end                        lasted  closed by",
+      "a     2026-12-01T09:00:00.000Z  2026-12-01T09:05:00.000Z     5m0s  recovery",
+      "a     2026-12-01T09:05:00.000Z  2026-12-01T09:05:00.000Z       0s  recovery",
+      "b     2026-12-01T10:00:00.000Z  2026-12-01T10:00:00.000Z  unknown  recovery",
+      "b     2026-12-01T11:00:00.000Z  2026-12-01T11:00:00.000Z  unknown  recovery",
+    ])
+  })
+}
+
 test "a restart before a break's start doesn't end the break before it began" with scenarios {
   with_tool(() => {
     _ = collect(["9999-01-01T00:00:00Z ttyS0 break"])
