@@ -654,7 +654,12 @@ table ModelKind | word: Str {
 }
 
 data Report { tick: Tick, port: ModelPort, kind: ModelKind }
-type Step = report(Report) | flap(Report, end: Tick) | restart(Stop, at: Tick)
+
+type Step =
+  | report(Report)
+  | flap(Report, end: Tick)
+  | resend(drop: Tick, which: u8)  // A line drops, and then one of its recoveries is sent again.
+  | restart(Stop, at: Tick)
 
 data ModelEvent { at: Moment, port: ModelPort, word: Text }
 data ModelBreak { port: ModelPort, start: Moment, closed_by: ModelEvent? = none }
@@ -678,6 +683,10 @@ fn Model.record(edit self, event: ModelEvent) -> Str? {
     @breaks.push(ModelBreak { port: event.port, start: event.at })
   } else if event.word is "recovery" | "restart" {
     index = open_index else return "the port has no break open"
+    if event.word == "recovery" and event.at < @breaks[index].start and @events.has(event) {
+      return "this recovery is already recorded"
+    }
+
     @breaks[index].closed_by = event
   }
 
@@ -849,12 +858,20 @@ test "every answer and question matches a plain model" (steps: List<Step>, last_
   sim.set_max_delay(0ms)  // This keeps the time that a collector takes to start short.
   with_tool(() => {
     var model = Model {}, pending = List<Report>(), started = moment(0)
+    var recoveries = List<Report>()
     for step in steps {
       match step {
         :report(sent) => pending.push(sent)
         :flap(sent, end) => {
           pending.push(Report { ..sent, kind: :drop })
-          pending.push(Report { ..sent, tick: end, kind: :recovery })
+          recovery = Report { ..sent, tick: end, kind: :recovery }
+          pending.push(recovery)
+          recoveries.push(recovery)
+        }
+        :resend(drop, which) => if not recoveries.is_empty() {
+          recovery = recoveries[Int(which) % recoveries.size]
+          pending.push(Report { ..recovery, tick: drop, kind: :drop })
+          pending.push(recovery)
         }
         :restart(stop, at) => {
           model.run_collector(started, pending, stop)

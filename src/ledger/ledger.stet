@@ -9,7 +9,7 @@ import bytes
 import error
 import server/wal
 import /src/ports/events { Event }
-import /src/ports/histories { is_lawful, may_follow }
+import /src/ports/histories { is_lawful, may_follow, spares_later_breaks }
 import /src/ports/rack { Rack }
 import ./batch_count
 
@@ -30,6 +30,9 @@ pub unique type Ledger {
 }
   // Each event that the rack has counted is in the log or waiting for it, once and in order.
   claim @rack.history == @synced + @unsynced
+
+  // No recovery that's already recorded goes to the log to close a break that began after its time.
+  claim every index, event in @unsynced { spares_later_breaks(@synced + @unsynced[..index], event) }
 
 // Whether the log has confirmed a batch of just these events, during the call.
 pub spec fn was_logged(events: [Event]) -> Bool {

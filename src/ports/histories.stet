@@ -42,6 +42,16 @@ pub spec fn may_follow(history: [Event], event: Event) -> Bool {
   }
 }
 
+// Whether `event` isn't a recovery that's already recorded, or leaves every break that began after
+// its time as it was.
+pub spec fn spares_later_breaks(history: [Event], event: Event) -> Bool {
+  every start: Moment {
+    if event.kind is :recovery and history.has(event) and event.at < start {
+      closing_of(history + [event], event.port, start) == closing_of(history, event.port, start)
+    }
+  }
+}
+
 pub spec fn is_lawful(history: [Event]) -> Bool {
   every index in 0..history.size { may_follow(history[..index], history[index]) }
 }
