@@ -14,7 +14,7 @@
 - **What if a break's recovery, or the restart, is dated before its start?** Today the break is closed
   all the same, ends where it began, and has an unknown length. Refusing would leave it open after a
   clock was set back, and every later break on that port would be lost. The price is that
-  a late or repeated recovery, meant for an earlier break, closes the one that's open, whose own
+  a late recovery that was never recorded, meant for an earlier break, closes the one that's open, whose own
   recovery is then refused.
 - **When did a break that's closed at restart end?** Today `breaks` gives the restart's time, which
   is only the latest that the ledger had it open. If the feeder then sends what it kept meanwhile,
@@ -35,6 +35,10 @@
 5. A port never has more than one break open.
 6. After a crash, the ledger has exactly the synced events, in their original order. An event that
    was answered with `ok` is one of them.
+7. A recovery that's already recorded never closes a break that began after its time. A break that an
+   earlier build closed that way stays closed.
+8. A ledger that an earlier build could open still opens, with the same events in the same order. So a
+   new refusal applies to reports as they arrive, and never to replay.
 
 ## Other rules
 - A break that's closed at restart ends at the time of the restart, by the collector's clock. A

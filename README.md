@@ -29,6 +29,11 @@ The number after `ready` or `ok` is how many reports the ledger holds. A crash c
 a report and answering it, so if the last answer was `ok 4` and the restart says `ready 6`, two more
 were saved. A break that's sent again is refused, but any other error would count again.
 
+A recovery closes its port's open break. If it's dated before that break's start, the clock may have
+been set back, so the break ends where it began, with an unknown length. But if the port already has a
+recovery that was reported with that very time, this one is refused with `this recovery is already
+recorded`, and the break stays open.
+
 ## Asking
 These only read, and can run beside the collector. All but `worse` take `--port NAME`.
 
@@ -83,13 +88,15 @@ Proved, of the ports' state that the collector and the questions work from:
 - A break is closed by the first recovery or restart on its port that follows it, and then never
   changes. It's marked with which, and ends at that event's time. If that's before its start, it ends
   at its start and is marked as of unknown length. So it never ends before it starts.
-- An event is refused only if it would count a break twice, open a second or close none.
+- A new event is refused only if it would count a break twice, open a second, close none, or repeat a
+  recovery that's dated before the open break. Replay applies just the first three.
 
 Proved, of the collector:
 - Before it takes a report, each break that the replay left open is closed at restart, at the clock's
   time, and the log has confirmed just those closings, as one batch.
 - A line that it takes up gets `ok` exactly if it can be read and the rules allow it. That report is
   then added, and a refused line adds nothing.
+- A recovery that's already recorded is never added to close a break that began after its time.
 - Each `ok` that's printed stands for one added report, in order, and has that report's number. No
   answer is printed until the log has confirmed every event that was added.
 - The batches that it gives the log decode to the added events, in their order.

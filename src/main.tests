@@ -517,11 +517,15 @@ const saved_count = "020000000000000014d80727"
 
 fn from_hex(digits: Str) -> List<u8> { codec.from_hex(digits) else panic("a sample is in hex") }
 
+fn write_log(log: [u8]) {
+  write_file("data/events.0", log)
+  write_file("data/events.1", "\n{"-".repeat(62)}\n")
+}
+
 test "a ledger that an earlier build saved can be read, and its count still holds" with scenarios {
   with_tool(() => {
     log = from_hex(saved_log.join(""))
-    write_file("data/events.0", log)
-    write_file("data/events.1", "\n{"-".repeat(62)}\n")
+    write_log(log)
     write_file("data/batches.count", from_hex(saved_count))
     expect_output("events", [
       "2027-01-06T13:58:00.000001Z ttyS0 break",
@@ -535,6 +539,43 @@ test "a ledger that an earlier build saved can be read, and its count still hold
 
     write_file("data/events.0", log[..150])
     expect run_command("events").stderr.ends_with("only 1 of its 2 batches are left\n")
+  })
+}
+
+// A log from a build that accepted repeated recoveries.
+const log_with_repeat: List<Str> = [
+  "0a323138343231333439362031200a0a33393432373539363720313520a403503bad424269c0097f1e004450",
+  "c08e6106427330c0abe11e00e731d28e6106427330c0097f1e00e8e3968f6106427330c0abe11e00e731d28e",
+  "61064273300a0a33343139323537353131203d39340a",
+]
+
+test "a ledger that holds a repeated recovery opens as it was, and takes no more" with scenarios {
+  with_tool(() => {
+    write_log(from_hex(log_with_repeat.join("")))
+    reports: List<Str> = [
+      "2026-12-01T11:25:00.000Z s0 recovery",
+      "2026-12-01T12:00:00.000Z s0 break",
+      "2026-12-01T09:05:00.000Z s0 recovery",
+    ]
+    expect collect(reports).stdout == lines([
+      "ready 4",
+      "refused line 1: the port has no break open",
+      "ok 5",
+      "refused line 3: this recovery is already recorded",
+    ])
+    expect_output("events", [
+      "2026-12-01T09:00:00.000Z s0 break",
+      "2026-12-01T09:05:00.000Z s0 recovery",
+      "2026-12-01T10:00:00.000Z s0 break",
+      "2026-12-01T09:05:00.000Z s0 recovery",
+      "2026-12-01T12:00:00.000Z s0 break",
+    ])
+    expect_output("breaks", [
+      "port  start                     end                        lasted  closed by",
+      "s0    2026-12-01T09:00:00.000Z  2026-12-01T09:05:00.000Z     5m0s  recovery",
+      "s0    2026-12-01T10:00:00.000Z  2026-12-01T10:00:00.000Z  unknown  recovery",
+      "s0    2026-12-01T12:00:00.000Z  -                               -  open",
+    ])
   })
 }
 

@@ -3,7 +3,7 @@ pub module
 
 import io
 import /src/ledger/ledger { Ledger }
-import /src/ports/histories { may_follow }
+import /src/ports/histories { may_arrive }
 import /src/ports/port_state { Refusal }
 import ./feed
 
@@ -48,7 +48,7 @@ pub fn collect(folder: Path) -> Int {
 fn add_report(edit open_ledger: Ledger, line: [u8], line_number: Int) -> Answer {
   // Every report that can be read and that the rules allow is accepted, and no other.
   claim (result is :ok(_))
-    == (feed.parse_report(line) returns event and may_follow(old open_ledger.rack.history, event))
+    == (feed.parse_report(line) returns event and may_arrive(old open_ledger.rack.history, event))
 
   // An `ok` means that this very report was added, and a refusal that nothing was.
   claim if result is :ok(count) {

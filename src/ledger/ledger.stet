@@ -9,7 +9,7 @@ import bytes
 import error
 import server/wal
 import /src/ports/events { Event }
-import /src/ports/histories { is_lawful, may_follow, spares_later_breaks }
+import /src/ports/histories { is_lawful, may_arrive, spares_later_breaks }
 import /src/ports/rack { Rack }
 import ./batch_count
 
@@ -103,14 +103,14 @@ pub fn open(folder: Path) -> Ledger {
 
 // Adds an event, unless its port's rules refuse it. It isn't on disk until `sync`.
 pub fn Ledger.add(edit self, event: Event) {
-  claim succeeds == may_follow(old @rack.history, event)
+  claim succeeds == may_arrive(old @rack.history, event)
   claim if succeeds {
     @unsynced == old @unsynced + [event] and @rack.history == old @rack.history + [event]
   } else {
     @unsynced == old @unsynced and identical(@rack, old @rack)
   }
 
-  @rack.record(event)
+  @rack.admit(event)
   @unsynced.push(event)
 }
 
@@ -210,8 +210,8 @@ fn try_read_batches(folder: Path, replay: fn([u8]) -> Bool) {
 
 fn damaged(reason: error.Sentence) -> error.Error { error.new_with_cause(500, reason, :damaged) }
 
-// Replay goes through the same rules as new events. Returns false if the batch can't be read or
-// breaks a rule, which the log then reports as damage.
+// Replay goes through the rules that every saved event obeys. Returns false if the batch can't be
+// read or breaks one, which the log then reports as damage.
 fn replay_batch(edit rack: Rack, batch: [u8], visit: fn(Event)) -> Bool {
   claim if result {
     bytes.try_decode<List<Event>>(batch) is some(events)

@@ -42,6 +42,13 @@ pub spec fn may_follow(history: [Event], event: Event) -> Bool {
   }
 }
 
+// A new event has one more rule, which a saved one needn't obey: it can't repeat a recovery that's
+// dated before its port's open break.
+pub spec fn may_arrive(history: [Event], event: Event) -> Bool {
+  is_early = down_since(history, event.port) is some(start) and event.at < start
+  may_follow(history, event) and not (event.kind is :recovery and is_early and history.has(event))
+}
+
 // Whether `event` isn't a recovery that's already recorded, or leaves every break that began after
 // its time as it was.
 pub spec fn spares_later_breaks(history: [Event], event: Event) -> Bool {

@@ -2,6 +2,7 @@
 pub module
 
 import ./events { Kind }
+import ./moment_set { MomentSet }
 
 pub type Closer = recovery | restart
 
@@ -10,10 +11,11 @@ pub data Closing { end: Moment, closer: Closer, was_clock_behind: Bool }
 
 pub data Counts { breaks: Size = 0, framing: Size = 0, parity: Size = 0, overruns: Size = 0 }
 
-pub table Refusal | message: Str {
-  repeated_break  | "this break is already recorded"
-  already_open    | "the port already has a break open"
-  nothing_open    | "the port has no break open"
+pub table Refusal   | message: Str {
+  repeated_break    | "this break is already recorded"
+  repeated_recovery | "this recovery is already recorded"
+  already_open      | "the port already has a break open"
+  nothing_open      | "the port has no break open"
 }
 
 // A break is known by its start. It's in `open_since` until it moves to `closed`, so there's no
@@ -22,6 +24,7 @@ pub type PortState {
   pub readonly counts: Counts = Counts {},
   pub readonly open_since: Moment? = none,
   pub readonly closed: Map<Moment, Closing> = Map(),
+  pub readonly recoveries: MomentSet = MomentSet.new(),  // by the time that each was reported with
 }
   // Each break that was counted is either open or closed, and never both.
   claim @counts.breaks == @closed.size + if @open_since is none { 0 } else { 1 }
@@ -34,6 +37,11 @@ pub fn PortState.new() -> PortState { PortState {} }
 
 pub fn PortState.has_break(self, start: Moment) -> Bool {
   @open_since == start or @closed.has(start)
+}
+
+// Whether a recovery at this time is one that's already recorded, and too early for the open break.
+pub fn PortState.is_repeated_recovery(self, at: Moment) -> Bool {
+  @open_since is some(start) and at < start and @recoveries.has(at)
 }
 
 pub fn PortState.refusal(self, kind: Kind, at: Moment) -> Refusal? {
@@ -83,7 +91,10 @@ pub fn PortState.record(edit self, kind: Kind, at: Moment) {
       @open_since = at
       @counts.breaks += 1
     }
-    :recovery => @close(:recovery, at)
+    :recovery => {
+      @close(:recovery, at)
+      @recoveries.add(at)
+    }
     :restart => @close(:restart, at)
     :framing => @counts.framing += 1
     :parity => @counts.parity += 1

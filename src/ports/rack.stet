@@ -2,8 +2,8 @@
 pub module
 
 import ./events { Event, Kind }
-import ./histories { closing_of, down_since, has_break, is_lawful, may_follow }
-import ./port_state { PortState }
+import ./histories { closing_of, down_since, has_break, is_lawful, may_arrive, may_follow }
+import ./port_state { PortState, Refusal }
 
 pub type Rack {
   pub readonly ports: Map<Text, PortState> = Map(),
@@ -31,6 +31,12 @@ pub type Rack {
 
   claim every name: Text, start: Moment {
     state_of(@ports, name).has_break(start) == has_break(@history, name, start)
+  }
+
+  // A port remembers each recovery that was recorded for it, and no other.
+  claim every name: Text, at: Moment {
+    state_of(@ports, name).recoveries.holds(at)
+      == @history.has(Event { at, port: name, kind: :recovery })
   }
 
   claim is_lawful(@history)
@@ -81,6 +87,21 @@ pub fn Rack.record(edit self, event: Event) {
 
   if event.kind is not :restart { @report_count += 1 }
   @history = proof_only(@history + [event])
+}
+
+// Records an event that has just arrived. Replay uses `record`, since a ledger from an earlier
+// build may hold a repeated recovery, and the break that it closed has to stay closed.
+pub fn Rack.admit(edit self, event: Event) {
+  claim succeeds == may_arrive(old @history, event)
+  claim if fails { identical(self, old self) } else { @history == old @history + [event] }
+
+  if event.kind is :recovery
+      and @ports.get(event.port) is some(state)
+      and state.is_repeated_recovery(event.at) {
+    fail Refusal.repeated_recovery
+  }
+
+  @record(event)
 }
 
 pub spec fn Rack.is_settled(self) -> Bool {

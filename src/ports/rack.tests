@@ -21,6 +21,24 @@ test "a refused event doesn't add its port" {
   expect rack.ports.is_empty()
 }
 
+test "a restart's time isn't taken for a recovery's" {
+  var rack = Rack.new()
+  rack.admit(event(1, "a", :line_break))
+  _ = rack.settle(Moment.from_seconds(2))
+  rack.admit(event(3, "a", :line_break))
+  rack.admit(event(2, "a", :recovery))
+  expect rack.ports["a"].open_since is none
+}
+
+test "a restart closes a later break, even at the time of a recorded recovery" {
+  var rack = Rack.new()
+  rack.admit(event(1, "a", :line_break))
+  rack.admit(event(2, "a", :recovery))
+  rack.admit(event(3, "a", :line_break))
+  expect rack.admit(event(2, "a", :recovery)) fails :repeated_recovery
+  expect rack.settle(Moment.from_seconds(2)) == [event(2, "a", :restart)]
+}
+
 test "settling closes just the open breaks, and only the first time" {
   var rack = Rack.new()
   for port in ["a", "b", "c"] { rack.record(event(1, port, :line_break)) }
