@@ -234,6 +234,16 @@ test "a recovery is a repeat by its port and the time that it was reported with"
   })
 }
 
+test "a break that's closed at restart has that end, and no length" with scenarios {
+  with_tool(() => {
+    _ = collect(["2026-12-01T09:00:00Z s0 break"])
+    expect collect(["2026-12-01T09:05:00Z s0 recovery"]).exit_code == 1
+    restart_time = recorded_lines()[1].trim_suffix(" s0 restart")
+    expect printed_rows("breaks")[1..]
+      == ["s0 2026-12-01T09:00:00.000Z {restart_time} unknown restart"]
+  })
+}
+
 test "a restart before a break's start doesn't end the break before it began" with scenarios {
   with_tool(() => {
     _ = collect(["9999-01-01T00:00:00Z ttyS0 break"])
@@ -535,6 +545,10 @@ test "a ledger that an earlier build saved can be read, and its count still hold
       "2027-01-06T14:03:00.000Z ttyS1 overrun",
       "2027-01-06T14:20:00.000Z ttyS1 break",
       "2027-01-07T10:27:30.687598Z ttyS1 restart",
+    ])
+    expect_output("breaks --port ttyS1", [
+      "port   start                     end                           lasted  closed by",
+      "ttyS1  2027-01-06T14:20:00.000Z  2027-01-07T10:27:30.687598Z  unknown  restart",
     ])
 
     write_file("data/events.0", log[..150])
