@@ -832,6 +832,7 @@ fn Model.break_rows(self) -> List<Text> {
     ending: Text = match known.closed_by {
       none => "- - open"
       some(closer) if closer.at < known.start => "{known.start} unknown {closer.word}"
+      some(closer) if closer.word == "restart" => "{closer.at} unknown restart"
       some(closer) => "{closer.at} {time.format_duration(closer.at - known.start)} {closer.word}"
     }
 
@@ -885,10 +886,20 @@ fn printed_rows(command: Str) -> List<Text> {
   result.stdout.lines().map(line => line.words().list().join(" "))
 }
 
+// Whatever the model says, a length is only given from a reported drop to a reported recovery.
+fn Model.expect_length_was_reported(self, row: Str) {
+  [port, start, end, lasted, _] = row.words().list() else panic("a break has five columns")
+  if lasted is "-" | "unknown" { return }
+  expect @events.any(event => event.line() == "{start} {port} break")
+  expect @events.any(event => event.line() == "{end} {port} recovery")
+}
+
 fn Model.expect_listings(self, filter: Str) {
   expect printed_rows("events {filter}") == @events.map(event => event.line())
   expect printed_rows("counts {filter}")[1..] == @count_rows()
-  expect printed_rows("breaks {filter}")[1..] == @break_rows()
+  break_rows = copy printed_rows("breaks {filter}")[1..]
+  for row in break_rows { @expect_length_was_reported(row) }
+  expect break_rows == @break_rows()
   for tick in 0..offsets.size {
     rows = printed_rows("hour {moment(tick)} {filter}")
 

@@ -52,6 +52,11 @@ pub fn breaks_table(rack: Rack, chosen: Str?) -> Text {
 }
 
 fn break_row(shown: Break) -> List<Text> {
+  // A length is only given where both of its ends are times that the port reported.
+  claim result[3] == "-"
+    or result[3] == "unknown"
+    or (shown.closing is some(known) and known.closer is :recovery and not known.was_clock_behind)
+
   closing = shown.closing else return [shown.port, "{shown.start}", "-", "-", "open"]
   lasted: Text = if closing.was_clock_behind {
     "unknown"
