@@ -16,10 +16,6 @@
   clock was set back, and every later break on that port would be lost. The price is that
   a late recovery that was never recorded, meant for an earlier break, closes the one that's open, whose own
   recovery is then refused.
-- **When did a break that's closed at restart end?** Today `breaks` gives the restart's time, which
-  is only the latest that the ledger had it open. If the feeder then sends what it kept meanwhile,
-  that break's real recovery is refused, and its row overlaps the port's later breaks. It could show
-  an unknown length instead.
 - **Should batches.count be synced, and required?** Today it's neither, so a log that loses its end
   can go unnoticed in the two cases that README.md gives. Syncing adds a second sync to each answer.
 - **Do technicians ask as a different user than the collector's?** Today only the collector's user
@@ -39,6 +35,7 @@
    earlier build closed that way stays closed.
 8. A ledger that an earlier build could open still opens, with the same events in the same order. So a
    new refusal applies to reports as they arrive, and never to replay.
+9. `breaks` gives a length only where both the drop and the recovery were reported.
 
 ## Other rules
 - A break that's closed at restart ends at the time of the restart, by the collector's clock. A

@@ -52,7 +52,8 @@ These only read, and can run beside the collector. All but `worse` take `--port 
     port   before  latest  rise
     ttyS1       0       2    +2
 
-A break that was closed by `restart` is timed up to that restart. The line may have come back sooner.
+A break that was closed by `restart` has that restart as its `end`, and `lasted` is `unknown`. The line
+may have come back sooner, or later.
 
 `worse` lists the ports with more errors in the latest window than in the one before, by default the
 last 24 hours. `counts` totals each port's errors, and `events` lists every event as it was recorded.
@@ -103,6 +104,9 @@ Proved, of the collector:
 
 Proved, of replay: a batch that can be read and that obeys the rules is accepted, and its events are
 applied in order. A question changes no file.
+
+Proved, of a row of `breaks`: it has a length only if the break is marked as closed by a recovery that
+isn't dated before its start. Gathering the rows, and the length's figure, are only tested.
 
 The proofs cover one run, and stop at the calls to the log. These are only tested:
 - That replay after a crash gives the synced events in their order, that the collector and the

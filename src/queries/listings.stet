@@ -58,7 +58,7 @@ fn break_row(shown: Break) -> List<Text> {
     or (shown.closing is some(known) and known.closer is :recovery and not known.was_clock_behind)
 
   closing = shown.closing else return [shown.port, "{shown.start}", "-", "-", "open"]
-  lasted: Text = if closing.was_clock_behind {
+  lasted: Text = if closing.closer is :restart or closing.was_clock_behind {
     "unknown"
   } else {
     time.format_duration(closing.end - shown.start)
