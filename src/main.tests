@@ -60,6 +60,35 @@ test "a report is answered while the next is still arriving" with scenarios {
   })
 }
 
+const too_long = "the line is longer than 4096 bytes"
+
+test "a line of more than 4096 bytes is refused once, and none of it is recorded" with scenarios {
+  with_tool(() => {
+    input = lines([
+      "2026-12-01T09:00:00Z s0 parity".pad_end(4096),
+      "2026-12-01T09:01:00Z s0 framing".pad_end(4097),
+      " ".repeat(4097) + "2026-12-01T09:02:00Z s0 break",
+      " ".repeat(4097),
+      "2026-12-01T09:03:00Z s0 overrun",
+    ])
+    result = run_command("collect", input: input + "2026-12-01T09:04:00Z s0 parity".pad_end(4097))
+    expect result.exit_code == 1
+    expect result.stdout == lines([
+      "ready 0",
+      "ok 1",
+      "refused line 2: {too_long}",
+      "refused line 3: {too_long}",
+      "refused line 4: {too_long}",
+      "ok 2",
+      "refused line 6: {too_long}",
+    ])
+    expect_output("events", [
+      "2026-12-01T09:00:00.000Z s0 parity",
+      "2026-12-01T09:03:00.000Z s0 overrun",
+    ])
+  })
+}
+
 test "a restart settles a break before it takes new reports" with scenarios {
   with_tool(() => {
     process = start_command("collect")

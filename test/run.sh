@@ -62,6 +62,18 @@ for command in events counts collect; do
 done
 cksum short/* | cmp - sums
 
+# A line of 300 MB gets one refusal, whether a line feed or the input ends it.
+endless() { head -c 300000000 /dev/zero; }
+{ head -n 1 feed; endless; echo; tail -n 1 feed; endless; } |
+  "$PROGRAM" --data long collect > answers || [ $? = 1 ]
+cmp answers - <<END
+ready 0
+ok 1
+refused line 2: the line is longer than 4096 bytes
+ok 2
+refused line 4: the line is longer than 4096 bytes
+END
+
 # Output that's lost is reported.
 if [ -c /dev/full ]; then
   for command in events breaks collect; do
