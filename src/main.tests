@@ -89,6 +89,80 @@ test "a line of more than 4096 bytes is refused once, and none of it is recorded
   })
 }
 
+// The sizes are on both sides of the limit, and of what's read at once.
+const line_sizes: List<Size> = [40, 4095, 4096, 4097, 4098, 8194, 70_000]
+const piece_sizes: List<Size> = [1000, 4095, 4096, 4097, 4098, 10_000, 1_000_000]
+
+type SizeChoice = Int where 0 <= it <= 6
+type Filling = blank | report_first | report_last | report_and_return
+data SizedLine { size: SizeChoice, filling: Filling }
+type SizedLines = List<SizedLine> where it.size <= 6
+
+fn SizedLine.text(self) -> Text {
+  report = "2026-12-01T09:00:00Z é parity"
+  padding = " ".repeat(line_sizes[@size] - report.size)
+  match @filling {
+    :blank => " ".repeat(line_sizes[@size])
+    :report_first => "{report}{padding}"
+    :report_last => "{padding}{report}"
+    :report_and_return => "{report}{padding[1..]}\r"
+  }
+}
+
+// What a collector has printed once these lines have ended.
+fn answers_to(sent: [SizedLine]) -> Text {
+  var answers = "ready 0\n", accepted = 0
+  for index, line in sent {
+    if line_sizes[line.size] > 4096 {
+      answers.add("refused line {index + 1}: {too_long}\n")
+    } else if line.filling is not :blank {
+      accepted += 1
+      answers.add("ok {accepted}\n")
+    }
+  }
+
+  answers
+}
+
+test "each line is answered by its size as soon as it ends, however it arrives" (
+  sent: SizedLines,
+  piece_size: SizeChoice,
+  has_final_feed: Bool,
+) with scenarios {
+  with_tool(() => {
+    var input = sent.map(line => line.text()).join("\n"), ended = 0
+    if has_final_feed and not sent.is_empty() { input.push('\n') }
+
+    process = start_command("collect")
+    var rest = input[..]
+    while not rest.is_empty() {
+      piece = rest.first_bytes(piece_sizes[piece_size])
+      rest = rest[piece.size..]
+      process.type_text(piece)
+      ended += piece.count("\n")
+      wait(1s)
+      expect process.stdout() == answers_to(sent[..ended])
+    }
+
+    process.close_input()
+    answers = answers_to(sent)
+    expect process.wait_for_exit(5s) == if answers.contains("refused") { 1 } else { 0 }
+    expect process.stdout() == answers
+    expect recorded_lines().size == answers.count("ok ")
+  })
+}
+
+test "a byte-order mark is dropped only from the first line, whose size it's in" with scenarios {
+  with_tool(() => {
+    marked = "\u{feff}2026-12-01T09:00:00Z s0 parity"
+    misplaced = "refused line 2: expected a time such as 2027-01-07T14:05:00.250Z"
+    expect collect([marked + " ".repeat(4096 - marked.size), marked]).stdout
+      == lines(["ready 0", "ok 1", misplaced])
+    expect collect([marked + " ".repeat(4097 - marked.size), marked]).stdout
+      == lines(["ready 1", "refused line 1: {too_long}", misplaced])
+  })
+}
+
 test "a restart settles a break before it takes new reports" with scenarios {
   with_tool(() => {
     process = start_command("collect")

@@ -21,6 +21,11 @@ pub fn collect(folder: Path) -> Int {
     last io.Reader.read_line returned some(latest) and latest == line
   }
 
+  // No read asks for more than the longest line and its line feed, and no longer line is taken up.
+  claim never uses Stdin except [io.stdin, io.Reader.read_line]
+  claim before io.Reader.read_line(_, max_bytes) { max_bytes <= 4097 }
+  claim before add_report(_, line, _) { line.size <= 4096 }
+
   var open_ledger = ledger.open(folder)
   say_ready(open_ledger)
 
