@@ -20,8 +20,6 @@
   can go unnoticed in the two cases that README.md gives. Syncing adds a second sync to each answer.
 - **Do technicians ask as a different user than the collector's?** Today only the collector's user
   can read the ledger, since the log's files are made private.
-- **How long may a line be?** Today there's no limit, so a feeder that never ends its line can fill
-  the collector's memory.
 
 ## Rules that must always hold
 1. Every break is closed exactly once: by its recovery, or at restart, before any new event is taken.
@@ -49,7 +47,10 @@
 - Reports may arrive out of order of time, and are applied in the order that they arrive.
 - Times are kept to the microsecond, and shown in UTC. An hour or a window includes its start but not
   its end.
-- A port's name is any printable text without spaces, compared exactly. Blank lines get no answer.
+- A port's name is any printable text without spaces, compared exactly. Blank lines get no answer,
+  unless they're too long.
+- A byte-order mark at the start of the input is ignored. It counts toward its line's 4,096 bytes, as a
+  carriage return does.
 - Only one collector can have a ledger open. If it can't save a report, or write the count of
   batches after it, it stops without answering.
 - A question that's asked beside a collector may show reports that are about to be answered. If the

@@ -22,6 +22,9 @@ your PATH.
     ok 4
     refused line 5: the port already has a break open
 
+A line may have 4,096 bytes, not counting its final line feed. A longer one, even a blank one, gets one
+refusal when it or the input ends, and no part of it is recorded.
+
 Each start first closes the breaks that were left open, with a `restart` event. To do only that, run
 `line-ledger collect < /dev/null`.
 
@@ -98,6 +101,7 @@ Proved, of the collector:
 - A line that it takes up gets `ok` exactly if it can be read and the rules allow it. That report is
   then added, and a refused line adds nothing.
 - A recovery that's already recorded is never added to close a break that began after its time.
+- No line of more than 4,096 bytes is taken up, and no read asks for more than that and a line feed.
 - Each `ok` that's printed stands for one added report, in order, and has that report's number. No
   answer is printed until the log has confirmed every event that was added.
 - The batches that it gives the log decode to the added events, in their order.
@@ -116,8 +120,10 @@ The proofs cover one run, and stop at the calls to the log. These are only teste
 - That a question gets each event once, even if a collector starts while it's reading.
 - That damage is refused, and that a crash isn't taken for damage. A small log is cut at every length,
   and has each of its batches' bytes changed.
-- Turning a line into a report, that every line that isn't blank is taken up and answered, the reason
-  and line number in a refusal, and the exit codes.
+- Splitting the input into lines, turning a line into a report, the reason and line number in a
+  refusal, and the exit codes. That a line that's too long is refused once, that every other one that
+  isn't blank is taken up, and that no answer waits for a later line. The memory that a long line takes
+  was measured by hand.
 - All that the questions print. The answers and all five questions are compared with a plain model, on
   generated reports, kills, power cuts and restarts. The model reads each restart's exact time from the
   ledger, and checks that it's between the collector's start and its `ready`.

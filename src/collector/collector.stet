@@ -6,6 +6,7 @@ import /src/ledger/ledger { Ledger }
 import /src/ports/histories { may_arrive }
 import /src/ports/port_state { Refusal }
 import ./feed
+import ./lines
 
 type Answer = ok(report_count: Size) | refused(line_number: Int, reason: Text)
 
@@ -18,24 +19,29 @@ pub fn collect(folder: Path) -> Int {
   // Nothing is added but the line that was just read.
   claim never uses Ledger.add except [add_report]
   claim before add_report(_, line, _) {
-    last io.Reader.read_line returned some(latest) and latest == line
+    last lines.next returned some(:whole(latest)) and latest == line
   }
 
   // No read asks for more than the longest line and its line feed, and no longer line is taken up.
-  claim never uses Stdin except [io.stdin, io.Reader.read_line]
-  claim before io.Reader.read_line(_, max_bytes) { max_bytes <= 4097 }
+  claim never uses Stdin except [io.stdin, io.Reader.read_until, lines.skip_line]
+  claim before io.Reader.read_until(_, _, max_bytes) { max_bytes <= 4097 }
   claim before add_report(_, line, _) { line.size <= 4096 }
 
   var open_ledger = ledger.open(folder)
   say_ready(open_ledger)
 
   var input = io.stdin(), line_number = 0, refused = 0, answers = List<Answer>()
-  while input.read_line() is some(line) {
+  while lines.next(edit input, is_first: line_number == 0) is some(arrived) {
     invariant is_one_ok_each(answers, open_ledger)
 
     line_number += 1
-    if not line.trim().is_empty() {
-      given = add_report(edit open_ledger, line, line_number)
+    reply: Answer? = match arrived {
+      :too_long => :refused(line_number, "the line is longer than {lines.max_bytes} bytes")
+      :whole(line) if line.trim().is_empty() => none
+      :whole(line) => add_report(edit open_ledger, line, line_number)
+    }
+
+    if reply is some(given) {
       if given is :refused(_, _) { refused += 1 }
       answers.push(given)
     }
