@@ -1,25 +1,7 @@
 # Notes
 
 ## Open questions
-- **Should a break stay open when the collector stops without a crash?** Today every start closes
-  the open breaks. Input that ends looks the same as a feeder that died, and either way nobody was
-  watching the line.
-- **Can a port drop twice at the same instant?** Today a break is known by its port and its start, so
-  that one that's sent again after a crash isn't counted twice. A second break with the same start is
-  refused, however long it lasts, so a line that flaps needs times with fractions of a second. To
-  accept it, the feeder would have to number its reports.
-- **Should a repeated framing, parity or overrun report be dropped too?** Today each one counts, since
-  a burst can have many with the same time. So a feeder can't safely send its unanswered lines again,
-  and `ready` says how many of them were saved, but not which, if some were refused.
-- **What if a break's recovery, or the restart, is dated before its start?** Today the break is closed
-  all the same, ends where it began, and has an unknown length. Refusing would leave it open after a
-  clock was set back, and every later break on that port would be lost. The price is that
-  a late recovery that was never recorded, meant for an earlier break, closes the one that's open, whose own
-  recovery is then refused.
-- **Should batches.count be synced, and required?** Today it's neither, so a log that loses its end
-  can go unnoticed in the two cases that README.md gives. Syncing adds a second sync to each answer.
-- **Do technicians ask as a different user than the collector's?** Today only the collector's user
-  can read the ledger, since the log's files are made private.
+None.
 
 ## Rules that must always hold
 1. Every break is closed exactly once: by its recovery, or at restart, before any new event is taken.
@@ -37,8 +19,8 @@
 
 ## Other rules
 - A break that's closed at restart ends at the time of the restart, by the collector's clock. A
-  recovery that's reported for it afterward is refused, unless a newer break is open, which it closes.
-  If the line is still down, report a new break.
+  recovery that's reported for it afterward is refused, unless a newer break is open, which it closes
+  if it's not a repeat. If the line is still down, report a new break.
 - Until that restart, the questions show the break as open.
 - An hour begins with at most one break for each port: the latest that hadn't ended. A break that was
   closed at restart doesn't count as lasting past the start of the port's next break.

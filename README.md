@@ -70,6 +70,18 @@ Every command replays the whole history. Three million events take 70 MB on disk
 record, and under a second to replay. A start after a crash may copy the log, and then needs that much
 free space again.
 
+## Limits
+- Every start closes the open breaks, even after a clean stop, and their recoveries are then refused.
+- A break is known by its port and its start, so a second one with the same start is refused. A line
+  that flaps needs times with fractions of a second.
+- Repeated framing, parity and overrun reports each count.
+- A late recovery that was never recorded can't be told from a clock that was set back, and closes the
+  open break. That includes one that was refused after a restart, and is then sent again.
+- batches.count is neither synced nor required, so the loss of the log's end can go unnoticed, as the
+  next section says.
+- Questions have to be asked as the collector's user, since the log's files are private.
+- A log that's damaged in the middle is refused whole. The remedy is a backup.
+
 ## Damage and backups
 Every command refuses a damaged ledger, and leaves it as it is. Reports that arrive together are saved
 as one batch, and batches.count says how many batches the log has confirmed. So a log that was cut
@@ -101,13 +113,13 @@ Proved, of the collector:
 - A line that it takes up gets `ok` exactly if it can be read and the rules allow it. That report is
   then added, and a refused line adds nothing.
 - A recovery that's already recorded is never added to close a break that began after its time.
-- No line of more than 4,096 bytes is taken up, and no read asks for more than that and a line feed.
+- It never takes up more than 4,096 bytes as one line, or asks its buffered reader for a longer line.
 - Each `ok` that's printed stands for one added report, in order, and has that report's number. No
   answer is printed until the log has confirmed every event that was added.
 - The batches that it gives the log decode to the added events, in their order.
 
-Proved, of replay: a batch that can be read and that obeys the rules is accepted, and its events are
-applied in order. A question changes no file.
+Proved, of replay: a batch that can be read is accepted unless it would count a break twice, open a
+second or close none, and its events are applied in order. A question changes no file.
 
 Proved, of a row of `breaks`: it has a length only if the break is marked as closed by a recovery that
 isn't dated before its start. Gathering the rows, and the length's figure, are only tested.
@@ -117,6 +129,8 @@ The proofs cover one run, and stop at the calls to the log. These are only teste
   questions replay all of them, and so that a restart's closings reach the disk exactly once. The
   real program is run under simulated kills, power cuts, disk faults and races, and the built one is
   killed during a million reports.
+- That ledgers from earlier builds open with the same events. There are two samples, one of them with a
+  repeated recovery.
 - That a question gets each event once, even if a collector starts while it's reading.
 - That damage is refused, and that a crash isn't taken for damage. A small log is cut at every length,
   and has each of its batches' bytes changed.
@@ -129,4 +143,4 @@ The proofs cover one run, and stop at the calls to the log. These are only teste
   ledger, and checks that it's between the collector's start and its `ready`.
 
 Checked on every replay: the log's checksums, that it has as many batches as batches.count says, and
-that each saved event obeys the port rules.
+that each saved event obeys the rules that replay applies.
