@@ -16,6 +16,10 @@ None.
 8. A ledger that an earlier build could open still opens, with the same events in the same order. So a
    new refusal applies to reports as they arrive, and never to replay.
 9. `breaks` gives a length only where both the drop and the recovery were reported.
+10. Wherever a period is cut in two, a port's `down`, `unknown` and error counts in the parts add up
+    exactly to those of the whole.
+11. No instant counts twice, so `down` plus `unknown` never exceeds the period.
+12. A break that was closed at restart never adds to `down`.
 
 ## Other rules
 - A break that's closed at restart ends at the time of the restart, by the collector's clock. A
@@ -29,6 +33,13 @@ None.
 - Reports may arrive out of order of time, and are applied in the order that they arrive.
 - Times are kept to the microsecond, and shown in UTC. An hour or a window includes its start but not
   its end.
+- A TIME for `downtime` may be spelled in any way that a report's may, so its offset can be `+01` or
+  `+0100` too. `worse --until` also takes a year with a sign and six digits.
+- A PERCENT is digits, which a point and one to three more digits may follow. So `.5`, `5.`, `+5`, `1e2`,
+  `99.9%` and `99.9000` are refused.
+- `downtime` moves a later `--until` back to now before it checks the period and counts its parts. So a
+  `--from` in the future is a wrong command line. That's reported even if the ledger is missing.
+- Any later break stops an unknown stretch, even one that adds no time itself.
 - A port's name is any printable text without spaces, compared exactly. Blank lines get no answer,
   unless they're too long.
 - A byte-order mark at the start of the input is ignored. It counts toward its line's 4,096 bytes, as a
