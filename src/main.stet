@@ -11,6 +11,7 @@ import ./ports/events { Event }
 import ./ports/rack { Rack }
 import ./queries/hours { Hour }
 import ./queries/listings
+import ./queries/times { AnyTime }
 import ./queries/trends { Trend, Window }
 
 // Keeps a history of the errors on serial lines.
@@ -33,7 +34,7 @@ data Filter {
 
 data Period {
   window: Window = 24h,  // the length of each window
-  until: Moment?,        // when the latest window ends (now by default)
+  until: AnyTime?,       // when the latest window ends (now by default)
 }
 
 Options is cli.Cli { data as "--data DIR", command as "COMMAND" }
@@ -79,7 +80,7 @@ fn print_hour(folder: Path, hour: Hour, port: Str?) {
 }
 
 fn print_worsening(folder: Path, period: Period) {
-  var trend = Trend.new(period.until else Clock.now(), period.window)
+  var trend = Trend.new(period.until?.at else Clock.now(), period.window)
   _ = ledger.read(folder, event => trend.add(event))
   print(trend.worsening_table())
 }

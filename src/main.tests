@@ -795,6 +795,18 @@ test "by default, the last day is compared with the day before" with scenarios {
   })
 }
 
+test "the latest window can end at a bare date, which means midnight UTC" with scenarios {
+  with_tool(() => {
+    _ = collect(["2024-03-01T23:59:59.999999Z s0 parity", "2024-03-02T00:00:00Z s1 parity"])
+    until: Str = each("2024-03-02", "2024-03-02T01:00:00+01:00", "+002024-03-02T00:00:00Z")
+    expect_output("worse --until {until}", [
+      "port  before  latest  rise",
+      "s0         0       1    +1",
+    ])
+    expect run_command("worse --until 2024-02-30").exit_code == 2
+  })
+}
+
 // A slow model of the spec, which keeps plain lists and calls none of the program's code. There
 // are few ports and times, so that reports often tie, repeat and arrive out of order. The times
 // are on the edges of hours and windows, and just beside them.
