@@ -9,6 +9,9 @@ pub type Closer = recovery | restart
 // How a break was closed. If the clock said a time before the break's start, `end` is that start.
 pub data Closing { end: Moment, closer: Closer, was_clock_behind: Bool }
 
+// Whether the break is known to have lasted from its start until `end`.
+pub fn Closing.gives_length(self) -> Bool { @closer is :recovery and not @was_clock_behind }
+
 pub data Counts { breaks: Size = 0, framing: Size = 0, parity: Size = 0, overruns: Size = 0 }
 
 pub table Refusal   | message: Str {
@@ -37,6 +40,12 @@ pub fn PortState.new() -> PortState { PortState {} }
 
 pub fn PortState.has_break(self, start: Moment) -> Bool {
   @open_since == start or @closed.has(start)
+}
+
+pub fn PortState.break_starts(self) -> List<Moment> {
+  var starts = @closed.keys()
+  if @open_since is some(start) { starts.push(start) }
+  starts
 }
 
 // Whether a recovery at this time is one that's already recorded, and too early for the open break.

@@ -43,8 +43,7 @@ pub fn Hour.story(self, rack: Rack, chosen: Str?, events: [Event]) -> Text {
 
 // Returns the start of the break that the port was in at `at`, or of the latest if several overlap.
 fn down_since(state: PortState, at: Moment) -> Moment? {
-  var starts = state.closed.keys()
-  if state.open_since is some(start) { starts.push(start) }
+  var starts = state.break_starts()
   starts.retain(start => start < at)
   latest = try starts.max()
 

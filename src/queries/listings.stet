@@ -58,10 +58,10 @@ fn break_row(shown: Break) -> List<Text> {
     or (shown.closing is some(known) and known.closer is :recovery and not known.was_clock_behind)
 
   closing = shown.closing else return [shown.port, "{shown.start}", "-", "-", "open"]
-  lasted: Text = if closing.closer is :restart or closing.was_clock_behind {
-    "unknown"
-  } else {
+  lasted: Text = if closing.gives_length() {
     time.format_duration(closing.end - shown.start)
+  } else {
+    "unknown"
   }
 
   [shown.port, "{shown.start}", "{closing.end}", lasted, closing.closer.name]
