@@ -9,9 +9,11 @@ import ./collector/collector
 import ./ledger/ledger
 import ./ports/events { Event }
 import ./ports/rack { Rack }
+import ./queries/downtime { Downtime }
 import ./queries/hours { Hour }
 import ./queries/listings
-import ./queries/times { AnyTime }
+import ./queries/periods { BadPeriod, Unit }
+import ./queries/times { AnyTime, Time }
 import ./queries/trends { Trend, Window }
 
 // Keeps a history of the errors on serial lines.
@@ -27,6 +29,7 @@ type Command =
   | breaks(Filter)  // list the breaks, and how long each lasted
   | hour(hour: Hour, Filter)  // show what happened in an hour, such as 2027-01-07T14 (UTC)
   | worse(Period)  // list the ports with more errors in the latest window than in the one before
+  | downtime(DowntimeOptions)  // show how long each port was down over a period
 
 data Filter {
   port: Text?,  // show only this port
@@ -37,9 +40,23 @@ data Period {
   until: AnyTime?,       // when the latest window ends (now by default)
 }
 
+data DowntimeOptions {
+  from: Time,    // when the period starts, as a date (UTC) or a time
+  until: Time?,  // when it ends (now by default, and at the latest)
+  by: Unit?,     // report each UTC day or hour by itself
+  port: Text?,   // show only this port
+}
+
 Options is cli.Cli { data as "--data DIR", command as "COMMAND" }
 Filter is cli.Cli { port as "--port NAME" }
 Period is cli.Cli { window as "--window LENGTH", until as "--until TIME" }
+
+DowntimeOptions is cli.Cli {
+  from as "--from TIME"
+  until as "--until TIME"
+  by as "--by"
+  port as "--port NAME"
+}
 
 table Exit      | code: u8 {
   done          | 0
@@ -85,6 +102,13 @@ fn print_worsening(folder: Path, period: Period) {
   print(trend.worsening_table())
 }
 
+fn print_downtime(folder: Path, options: DowntimeOptions) {
+  period = periods.Period.new(options.from.at, options.until?.at, Clock.now(), options.by)
+  var downtime = Downtime.new(period, options.port)
+  rack = ledger.read(folder, event => downtime.add(event))
+  print(downtime.into_table(rack))
+}
+
 fn run(folder: Path, command: Command) -> Exit {
   // A question changes no file, so asking one can't close a break.
   claim never uses files except [files.read, collector.collect]
@@ -97,6 +121,7 @@ fn run(folder: Path, command: Command) -> Exit {
     :breaks(filter) => print(listings.breaks_table(read_rack(folder), filter.port))
     :hour(hour, filter) => print_hour(folder, hour, filter.port)
     :worse(period) => print_worsening(folder, period)
+    :downtime(options) => print_downtime(folder, options)
   }
 
   :done
@@ -111,6 +136,7 @@ fn main() -> u8 {
   folder: Path = options.data?.path() else "data"
   exit = run(folder, options.command) catch failure {
     return match failure {
+      BadPeriod(e) => cli.report(cli.invalid("line-ledger", e.message))
       error.Error(e) if e.cause is :missing =>
         report(:ledger_failed, "there's no ledger in {folder}")
       error.Error(e) => report(:ledger_failed, e.operator_message())

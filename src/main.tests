@@ -19,6 +19,10 @@ fn send(process: HostProcess, text: Str, answer: Str) {
   expect becomes_true(5s, () => process.stdout().ends_with("{answer}\n"))
 }
 
+fn set_clock(now: Str) {
+  move_clock((time.parse(now) else panic("it's a time")) - Clock.now())
+}
+
 type Stop = end_of_input | kill | power_cut
 
 fn stop_collector(process: HostProcess, stop: Stop) {
@@ -360,7 +364,7 @@ test "a restart before a break's start doesn't end the break before it began" wi
 
 test "a question about a ledger that isn't there is an error" with scenarios {
   with_tool(() => {
-    expect run_command("counts --data typo")
+    expect run_command("{each("counts", "downtime --from 2020-01-01")} --data typo")
       == CommandResult { exit_code: 3, stderr: "line-ledger: there's no ledger in typo\n" }
   })
 }
@@ -518,9 +522,16 @@ test "a question beside a collector is answered, with all of a batch or none" wi
     stop_collector(earlier, each(Stop.all))
     expect earlier.wait_for_exit(5s) is not none
 
+    set_clock("2027-01-07T10:00:00Z")
     input = lines(storm[3..])
-    question: Str =
-      each("events", "counts", "breaks", "hour 2027-01-07T08", "worse --until 2027-01-07T09:00:00Z")
+    question: Str = each(
+      "events",
+      "counts",
+      "breaks",
+      "hour 2027-01-07T08",
+      "worse --until 2027-01-07T09:00:00Z",
+      "downtime --from 2027-01-07 --until 2027-01-07T09:00:00Z",
+    )
     if each(true, false) {
       check_concurrent("collect", question, reads: ["events"], first_input: input)
     } else {
@@ -571,7 +582,16 @@ fn ledger_files() -> List<List<u8>?> {
 
 fn expect_refused_as_damaged() {
   before = ledger_files()
-  for command in ["events", "counts", "breaks", "hour 2027-01-07T08", "worse", "collect"] {
+  downtime = "downtime --from 2020-01-01"
+  for command in [
+    "events",
+    "counts",
+    "breaks",
+    "hour 2027-01-07T08",
+    "worse",
+    downtime,
+    "collect",
+  ] {
     result = run_command(command)
     expect result.exit_code == 3 and result.stdout == "" and result.stderr.contains("damaged")
   }
@@ -728,7 +748,7 @@ test "an hour has the breaks that it began with, and then its events by time" wi
 test "a port isn't down until a restart if it had a later break before then" with scenarios {
   with_tool(() => {
     _ = collect(["2027-01-07T07:00:00Z ttyS0 break"])
-    move_clock((time.parse("2027-01-07T12:00:00Z") else panic("it's a time")) - Clock.now())
+    set_clock("2027-01-07T12:00:00Z")
 
     // The feeder kept these while the collector was away.
     _ = collect([
@@ -804,6 +824,152 @@ test "the latest window can end at a bare date, which means midnight UTC" with s
       "s0         0       1    +1",
     ])
     expect run_command("worse --until 2024-02-30").exit_code == 2
+  })
+}
+
+const march: List<Str> = [
+  "2024-02-01T00:00:00Z s10 parity",
+  "2024-02-29T23:00:00Z s0 break",
+  "2024-03-01T01:00:00Z s0 recovery",
+  "2024-03-01T00:00:00Z s5 parity",
+  "2024-03-01T09:00:00Z s5 framing",
+  "2024-03-01T10:00:00Z s0 break",
+  "2024-03-01T10:45:00Z s0 recovery",
+  "2024-03-01T10:45:00Z s0 break",
+  "2024-03-01T11:30:00Z s0 recovery",
+  "2024-03-01T11:00:00Z s0 break",
+  "2024-03-01T11:40:00Z s0 recovery",
+  "2024-03-02T05:00:00Z s4 break",
+  "2024-03-02T04:00:00Z s4 recovery",
+  "2024-03-02T12:00:00Z s3 break",
+  "2024-03-02T12:00:00.25Z s3 recovery",
+  "2024-03-02T18:00:00Z s2 break",
+  "2024-03-02T23:00:00Z s6 break",
+  "2024-03-03T00:00:00Z s5 overrun",
+  "2024-03-04T00:00:00Z s1 overrun",
+]
+
+// Their collector closes the breaks that `march` leaves open.
+const late_in_march: List<Str> = [
+  "2024-03-02T22:00:00Z s2 break",
+  "2024-03-02T22:30:00Z s2 recovery",
+  "2024-03-02T17:00:00Z s2 break",
+  "2024-03-02T19:00:00Z s2 recovery",
+]
+
+test "downtime has a row for every port, with the most time lost first" with scenarios {
+  with_tool(() => {
+    expect collect(march).exit_code == 0
+    expect_output("downtime --from 2024-03-01 --until 2024-03-03", [
+      "port        up     down  unknown  longest  breaks  framing  parity  overruns",
+      "s2     87.500%   6h0m0s       0s   6h0m0s       1        0       0         0",
+      "s0     94.444%  2h40m0s       0s  1h40m0s       3        0       0         0",
+      "s6     97.916%   1h0m0s       0s   1h0m0s       1        0       0         0",
+      "s3     99.999%    250ms       0s    250ms       1        0       0         0",
+      "s5    100.000%       0s       0s       0s       0        1       1         0",
+      "s4    100.000%       0s       0s       0s       1        0       0         0",
+      "s1    100.000%       0s       0s       0s       0        0       0         0",
+      "s10   100.000%       0s       0s       0s       0        0       0         0",
+    ])
+
+    expect collect(late_in_march).exit_code == 0
+    expect_output("downtime --from 2024-03-01 --until 2024-03-03 --port s2", [
+      "port       up     down  unknown  longest  breaks  framing  parity  overruns",
+      "s2    88.541%  2h30m0s   3h0m0s   2h0m0s       3        0       0         0",
+    ])
+    expect_output("downtime --from 2024-03-01 --port s9", [
+      "port  up  down  unknown  longest  breaks  framing  parity  overruns",
+    ])
+    expect_output("worse --until 2024-03-02", [
+      "port  before  latest  rise",
+      "s0         1       3    +2",
+      "s5         0       2    +2",
+    ])
+  })
+}
+
+test "downtime ends now, if it's given no end or a later one" with scenarios {
+  with_tool(() => {
+    start = Clock.now() - 1h
+    _ = collect(["{start} s0 break", "{start + 2h} s0 parity", "{start + 2h} s1 break"])
+    down = time.format_duration(Clock.now() - start)
+    expect printed_rows("downtime --from {start} {each("", "--until 9000-01-01")}")[1..]
+      == ["s0 0.000% {down} 0s {down} 1 0 0 0", "s1 100.000% 0s 0s 0s 0 0 0 0"]
+  })
+}
+
+test "downtime can cover thousands of years, and shows one lost microsecond" with scenarios {
+  with_tool(() => {
+    _ = collect([
+      "0000-01-01T00:00:00Z ancient break",
+      "1969-12-31T23:59:59.999999Z brief break",
+      "1970-01-01T00:00:00Z brief recovery",
+    ])
+    expect printed_rows("downtime --from 0000-01-01 --until 2000-01-01")[1..] == [
+      "ancient 0.000% 17531640h0m0s 0s 17531640h0m0s 1 0 0 0",
+      "brief 99.999% 1µs 0s 1µs 1 0 0 0",
+    ]
+  })
+}
+
+// There's no ledger, so a command line that was accepted would give exit code 3.
+fn expect_wrong_downtime(options: Str) {
+  result = run_command("downtime {options}")
+  expect result.exit_code == 2 and result.stdout == "" and result.stderr != ""
+}
+
+test "downtime needs a start that's before its end, and before now" with scenarios {
+  with_tool(() => {
+    expect_wrong_downtime(
+      each(
+        "",
+        "--until 2024-03-01",
+        "--from 2024-03-01 --until 2024-03-01T01:00:00+01:00",
+        "--from 2024-03-02 --until 2024-03-01",
+        "--from 9000-01-01",
+        "--from 9000-01-01 --until 9001-01-01",
+        "--from 2024-03",
+        "--from 2023-02-29",
+        "--from 2024-03-01T10",
+        "--from 2024-03-01T10:00:00",
+        "--from 2024-03-01 --until +002024-03-02T00:00:00Z",
+      )
+    )
+  })
+}
+
+test "downtime reports each hour as a period of its own" with scenarios {
+  with_tool(() => {
+    _ = collect(march)
+    _ = collect(late_in_march)
+    expect_output(
+      "downtime --from 2024-03-02T18:30:00Z --until 2024-03-02T23:15:00Z --by hour --port s2",
+      [
+        "from                      port        up   down  unknown  longest  breaks  framing  parity  overruns",
+        "2024-03-02T18:30:00.000Z  s2      0.000%  30m0s       0s    30m0s       0        0       0         0",
+        "2024-03-02T19:00:00.000Z  s2      0.000%     0s   1h0m0s       0s       0        0       0         0",
+        "2024-03-02T20:00:00.000Z  s2      0.000%     0s   1h0m0s       0s       0        0       0         0",
+        "2024-03-02T21:00:00.000Z  s2      0.000%     0s   1h0m0s       0s       0        0       0         0",
+        "2024-03-02T22:00:00.000Z  s2     50.000%  30m0s       0s    30m0s       1        0       0         0",
+        "2024-03-02T23:00:00.000Z  s2    100.000%     0s       0s       0s       0        0       0         0",
+      ],
+    )
+    expect_output("downtime --from 2024-03-01 --until 2024-03-02 --by day --port s9", [
+      "from  port  up  down  unknown  longest  breaks  framing  parity  overruns",
+    ])
+  })
+}
+
+test "downtime is cut by day or by hour, into at most 10,000 parts" with scenarios {
+  with_tool(() => {
+    expect_wrong_downtime(
+      each(
+        "--from 2024-03-01 --by week",
+        "--from 2024-03-01 --by",
+        "--from 2024-01-01 --until 2025-02-20T16:00:01Z --by hour",
+        "--from 1990-01-01 --by day",
+      )
+    )
   })
 }
 

@@ -48,6 +48,12 @@ fn restart_spans(state: PortState) -> List<Span> {
 // What a period held for one port.
 pub data Summary { down: Duration, unknown: Duration, longest: Duration, counts: Counts }
 
+pub fn Summary.lost(self) -> Duration { @down + @unknown }
+
+pub fn Summary.error_count(self) -> Int {
+  @counts.breaks + @counts.framing + @counts.parity + @counts.overruns
+}
+
 pub fn Timeline.summary(self, period: Span) -> Summary {
   down = @down.coverage(period)
   Summary {

@@ -1,0 +1,88 @@
+// How long each port was down over a period.
+pub module
+
+import time
+import unicode
+import /src/ports/events { Event }
+import /src/ports/port_state { Counts }
+import /src/ports/rack { Rack }
+import ./listings
+import ./percents { Percent }
+import ./periods { Period }
+import ./spans { Span }
+import ./timelines { LineError, Summary, Timeline }
+
+const headings: List<Text> = [
+  "port", "up", "down", "unknown", "longest", "breaks", "framing", "parity", "overruns",
+]
+
+const alignments = [:left] + List.filled(8, unicode.Align.right)
+
+pub type Downtime { period: Period, chosen: Text?, errors: Map<Text, List<LineError>> }
+
+pub fn Downtime.new(take period: Period, chosen: Str?) -> Downtime {
+  Downtime { period, chosen, errors: Map() }
+}
+
+// The rack has the breaks, but not the times of the other errors, so those are kept from replay.
+pub fn Downtime.add(edit self, event: Event) {
+  if event.kind.is_error
+      and @period.whole.has(event.at)
+      and listings.is_chosen(event.port, @chosen) {
+    @errors.get_or_insert(event.port, []).push(LineError { at: event.at, kind: event.kind })
+  }
+}
+
+pub fn Downtime.into_table(take self, rack: Rack) -> Text {
+  ports = rack.ports.keys().filter(name => listings.is_chosen(name, @chosen)).sorted()
+  var timelines = List<Timeline>()
+  for port in ports {
+    timelines.push(Timeline.new(rack.ports[port], @errors.swap_remove(port) else []))
+  }
+
+  var rows: List<List<Text>> = [@with_from("from", headings)]
+  for part in @period.parts {
+    from = "{part.start}"
+    for row in ranked_rows(timelines, part) {
+      rows.push(@with_from(from, row.cells(ports[row.port_index])))
+    }
+  }
+
+  unicode.format_table(rows, @with_from(unicode.Align.left, alignments))
+}
+
+// Adds the first column's entry, if the table has a column for each part's start.
+fn Downtime.with_from<T: Copy>(self, take from: T, take others: List<T>) -> List<T> {
+  if @period.by is not none { others.insert(0, from) }
+  others
+}
+
+data Row { port_index: Size, up: Percent, summary: Summary }
+
+// The most time lost comes first, and then the most errors. Ties keep the order of `timelines`.
+fn ranked_rows(timelines: [Timeline], period: Span) -> List<Row> {
+  var rows = List<Row>()
+  for port_index, timeline in timelines {
+    summary = timeline.summary(period)
+    up = Percent.share(period.length() - summary.lost(), period.length())
+    rows.push(Row { port_index, up, summary })
+  }
+
+  rows.sort_by(row => (-row.summary.lost(), -row.summary.error_count()))
+  rows
+}
+
+fn Row.cells(self, port: Str) -> List<Text> {
+  Counts { breaks, framing, parity, overruns } = @summary.counts
+  [
+    port,
+    "{@up}%",
+    time.format_duration(@summary.down),
+    time.format_duration(@summary.unknown),
+    time.format_duration(@summary.longest),
+    "{breaks}",
+    "{framing}",
+    "{parity}",
+    "{overruns}",
+  ]
+}
