@@ -12,6 +12,7 @@ import ./ports/rack { Rack }
 import ./queries/downtime { Downtime }
 import ./queries/hours { Hour }
 import ./queries/listings
+import ./queries/percents { Percent }
 import ./queries/periods { BadPeriod, Unit }
 import ./queries/times { AnyTime, Time }
 import ./queries/trends { Trend, Window }
@@ -41,10 +42,11 @@ data Period {
 }
 
 data DowntimeOptions {
-  from: Time,    // when the period starts, as a date (UTC) or a time
-  until: Time?,  // when it ends (now by default, and at the latest)
-  by: Unit?,     // report each UTC day or hour by itself
-  port: Text?,   // show only this port
+  from: Time,       // when the period starts, as a date (UTC) or a time
+  until: Time?,     // when it ends (now by default, and at the latest)
+  by: Unit?,        // report each UTC day or hour by itself
+  below: Percent?,  // show only the rows whose up is less than this
+  port: Text?,      // show only this port
 }
 
 Options is cli.Cli { data as "--data DIR", command as "COMMAND" }
@@ -54,7 +56,8 @@ Period is cli.Cli { window as "--window LENGTH", until as "--until TIME" }
 DowntimeOptions is cli.Cli {
   from as "--from TIME"
   until as "--until TIME"
-  by as "--by"
+  by as "--by UNIT"
+  below as "--below PERCENT"
   port as "--port NAME"
 }
 
@@ -104,7 +107,7 @@ fn print_worsening(folder: Path, period: Period) {
 
 fn print_downtime(folder: Path, options: DowntimeOptions) {
   period = periods.Period.new(options.from.at, options.until?.at, Clock.now(), options.by)
-  var downtime = Downtime.new(period, options.port)
+  var downtime = Downtime.new(period, options.port, options.below)
   rack = ledger.read(folder, event => downtime.add(event))
   print(downtime.into_table(rack))
 }

@@ -973,6 +973,32 @@ test "downtime is cut by day or by hour, into at most 10,000 parts" with scenari
   })
 }
 
+test "downtime can keep only the rows that missed a target" with scenarios {
+  with_tool(() => {
+    expect_wrong_downtime("--from 2024-03-01 --below {each("100.001", "99.9999", "-1", "99%")}")
+    _ = collect(march)
+    period = "--from 2024-03-01T11:30:00+01:00 --until 2024-03-03T06:00:00Z"
+    expect_output("downtime {period} --by day --below 100", [
+      "from                      port       up     down  unknown  longest  breaks  framing  parity  overruns",
+      "2024-03-01T10:30:00.000Z  s0    91.358%  1h10m0s       0s  1h10m0s       2        0       0         0",
+      "2024-03-02T00:00:00.000Z  s2    75.000%   6h0m0s       0s   6h0m0s       1        0       0         0",
+      "2024-03-02T00:00:00.000Z  s6    95.833%   1h0m0s       0s   1h0m0s       1        0       0         0",
+      "2024-03-02T00:00:00.000Z  s3    99.999%    250ms       0s    250ms       1        0       0         0",
+      "2024-03-03T00:00:00.000Z  s2     0.000%   6h0m0s       0s   6h0m0s       0        0       0         0",
+      "2024-03-03T00:00:00.000Z  s6     0.000%   6h0m0s       0s   6h0m0s       0        0       0         0",
+    ])
+
+    _ = collect(late_in_march)
+    expect_output("downtime --from 2024-03-01 --until 2024-03-03 --below 99.999", [
+      "port       up     down  unknown  longest  breaks  framing  parity  overruns",
+      "s2    88.541%  2h30m0s   3h0m0s   2h0m0s       3        0       0         0",
+      "s0    94.444%  2h40m0s       0s  1h40m0s       3        0       0         0",
+      "s6    97.916%       0s   1h0m0s       0s       1        0       0         0",
+    ])
+    expect printed_rows("downtime --from 2024-03-01 --below 0").size == 1
+  })
+}
+
 // A slow model of the spec, which keeps plain lists and calls none of the program's code. There
 // are few ports and times, so that reports often tie, repeat and arrive out of order. The times
 // are on the edges of hours and windows, and just beside them.

@@ -18,10 +18,15 @@ const headings: List<Text> = [
 
 const alignments = [:left] + List.filled(8, unicode.Align.right)
 
-pub type Downtime { period: Period, chosen: Text?, errors: Map<Text, List<LineError>> }
+pub type Downtime {
+  period: Period,
+  chosen: Text?,
+  below: Percent?,
+  errors: Map<Text, List<LineError>>,
+}
 
-pub fn Downtime.new(take period: Period, chosen: Str?) -> Downtime {
-  Downtime { period, chosen, errors: Map() }
+pub fn Downtime.new(take period: Period, chosen: Str?, below: Percent?) -> Downtime {
+  Downtime { period, chosen, below, errors: Map() }
 }
 
 // The rack has the breaks, but not the times of the other errors, so those are kept from replay.
@@ -43,7 +48,7 @@ pub fn Downtime.into_table(take self, rack: Rack) -> Text {
   var rows: List<List<Text>> = [@with_from("from", headings)]
   for part in @period.parts {
     from = "{part.start}"
-    for row in ranked_rows(timelines, part) {
+    for row in ranked_rows(timelines, part, @below) {
       rows.push(@with_from(from, row.cells(ports[row.port_index])))
     }
   }
@@ -60,11 +65,12 @@ fn Downtime.with_from<T: Copy>(self, take from: T, take others: List<T>) -> List
 data Row { port_index: Size, up: Percent, summary: Summary }
 
 // The most time lost comes first, and then the most errors. Ties keep the order of `timelines`.
-fn ranked_rows(timelines: [Timeline], period: Span) -> List<Row> {
+fn ranked_rows(timelines: [Timeline], period: Span, below: Percent?) -> List<Row> {
   var rows = List<Row>()
   for port_index, timeline in timelines {
     summary = timeline.summary(period)
     up = Percent.share(period.length() - summary.lost(), period.length())
+    if below is some(target) and up.thousandths >= target.thousandths { continue }
     rows.push(Row { port_index, up, summary })
   }
 
