@@ -2,6 +2,7 @@
 import codec
 import sim
 import time
+import unicode
 import server/scenarios {
   CommandResult, HostProcess, becomes_true, check_concurrent, power_loss, read_file_bytes,
   move_clock, remove_file, write_file, run_command, set_disk_fault, start_command, wait,
@@ -1186,6 +1187,56 @@ fn Model.worse_rows(self, until: Moment, window: Duration) -> List<Text> {
   rows.sorted_by(row => -row.0).map(row => row.1)
 }
 
+type ModelState = up | down | unknown
+
+// What one port was at an instant. The model has to hold only that port.
+fn Model.state_at(self, at: Moment) -> ModelState {
+  var state = ModelState.up
+  for known in @breaks {
+    if at < known.start { continue }
+    closer = known.closed_by else return :down
+    if at >= closer.at { continue }
+    if closer.word == "recovery" { return :down }
+    if not @breaks.any(next => known.start < next.start <= at) { state = :unknown }
+  }
+
+  state
+}
+
+data ModelDowntime { lost: Duration, errors: Int, up: Int, line: Text }
+
+// A port's state only changes at an event, so this steps from each event's time to the next.
+fn Model.downtime(self, port: ModelPort, start: Moment, end: Moment) -> ModelDowntime {
+  own = @only(port)
+  during = own.events_between(start, end)
+  var down = 0s, unknown = 0s, longest = 0s, run = 0s, at = start
+  while at < end {
+    next = during.map(event => event.at).filter(later => later > at).min() else end
+    state = own.state_at(at)
+    if state is :down { down += next - at }
+    if state is :unknown { unknown += next - at }
+    run = if state is :down { run + (next - at) } else { 0s }
+    longest = max(longest, run)
+    at = next
+  }
+
+  up = (end - start - down - unknown).micros() * 100_000 / (end - start).micros()
+  var line = "{port} {up / 1000}.{(up % 1000).zero_pad(3)}%"
+  for length in [down, unknown, longest] { line.add(" {time.format_duration(length)}") }
+  for kind in [ModelKind.drop, :framing, :parity, :overrun] {
+    line.add(" {during.count(event => event.word == kind.word)}")
+  }
+
+  ModelDowntime { lost: down + unknown, errors: own.errors_between(start, end), up, line }
+}
+
+fn Model.downtime_rows(self, start: Moment, end: Moment) -> List<ModelDowntime> {
+  ModelPort.all
+    .filter(port => not @only(port).events.is_empty())
+    .map(port => @downtime(port, start, end))
+    .sorted_by(row => (-row.lost, -row.errors, row.line[..]))
+}
+
 // Returns the lines that a command prints, without their padding.
 fn printed_rows(command: Str) -> List<Text> {
   result = run_command(command)
@@ -1226,6 +1277,28 @@ fn Model.expect_trends(self, window: Duration) {
   }
 }
 
+// The table's layout is compared too, since its columns have to line up across the parts.
+fn Model.expect_downtime(self, start: Moment, end: Moment, filter: Str) {
+  command = "downtime --from {start} --until {end} {filter}"
+  rows = @downtime_rows(start, end)
+  expect printed_rows(command)[1..] == rows.map(row => row.line)
+  expect printed_rows("{command} --below 50")[1..]
+    == rows.filter(row => row.up < 50_000).map(row => row.line)
+
+  whole_hours = [moment(0), moment(3), moment(7)]
+  cuts = [start] + whole_hours.filter(at => start < at < end) + [end]
+  var hourly: List<Text> = ["from port up down unknown longest breaks framing parity overruns"]
+  for index in 1..cuts.size {
+    for row in @downtime_rows(cuts[index - 1], cuts[index]) {
+      hourly.push("{cuts[index - 1]} {row.line}")
+    }
+  }
+
+  cells: List<List<Text>> = hourly.map(line => line.words().map(word => "{word}"))
+  expect run_command("{command} --by hour").stdout
+    == unicode.format_table(cells, [:left, :left] + List.filled(8, unicode.Align.right))
+}
+
 test "every answer and question matches a plain model" (steps: List<Step>, last_stop: Stop)
     with scenarios {
   sim.set_max_delay(0ms)  // This keeps the time that a collector takes to start short.
@@ -1258,5 +1331,11 @@ test "every answer and question matches a plain model" (steps: List<Step>, last_
     model.expect_listings("")
     model.only(:a).expect_listings("--port a")
     for window in [1ms, 30m, 1h] { model.expect_trends(window) }
+
+    move_clock(4h)
+    model.expect_downtime(moment(0) - 1m, moment(7) + 1m, "")
+    model.expect_downtime(moment(1), moment(6), "")
+    model.expect_downtime(moment(2), moment(4), "")
+    model.only(:a).expect_downtime(moment(3), moment(7), "--port a")
   })
 }

@@ -46,6 +46,13 @@ tail -n "+$((saved + 1))" feed | "$PROGRAM" collect > answers || [ $? = 1 ]
 [ "$("$PROGRAM" hour 2020-01-01T00 | wc -l)" -eq $((1000002 - open)) ]
 [ "$("$PROGRAM" worse --until 2020-01-02T00:00:00Z | grep -c '+4000$')" -eq 200 ]
 
+# The most parts that a period may have, for every port. All of the errors are in the first.
+"$PROGRAM" downtime --from 2020-01-01 --until 2021-02-20T16:00:00Z --by hour > hourly
+[ "$(wc -l < hourly)" -eq $((201 * 10000 + 1)) ]
+[ "$(grep -cE '^2020-01-01T00:00:00.000Z +ttyS.*( +1000){4}$' hourly)" -eq 200 ]
+[ "$(grep -cE 'stuck +0.000% +0s +1h0m0s +0s' hourly)" -eq 10000 ]
+rm hourly
+
 # A copy that was cut short is refused, and left as it is.
 cp -R data short
 for log in short/events.0 short/events.1; do
@@ -76,9 +83,9 @@ END
 
 # Output that's lost is reported.
 if [ -c /dev/full ]; then
-  for command in events breaks collect; do
+  for command in events breaks "downtime --from 2020-01-01" collect; do
     code=0
-    "$PROGRAM" "$command" < /dev/null > /dev/full || code=$?
+    "$PROGRAM" $command < /dev/null > /dev/full || code=$?
     [ "$code" = 4 ]
   done
 fi
