@@ -109,7 +109,7 @@ fn print_downtime(folder: Path, options: DowntimeOptions) {
   period = periods.Period.new(options.from.at, options.until?.at, Clock.now(), options.by)
   var downtime = Downtime.new(period, options.port, options.below)
   rack = ledger.read(folder, event => downtime.add(event))
-  print(downtime.into_table(rack))
+  io.with_stdout(add => downtime.write_table(rack, add))
 }
 
 fn run(folder: Path, command: Command) -> Exit {

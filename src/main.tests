@@ -1000,6 +1000,21 @@ test "downtime can keep only the rows that missed a target" with scenarios {
   })
 }
 
+test "downtime lines up wide names by their columns, across its parts" with scenarios {
+  with_tool(() => {
+    _ = collect([
+      "2024-03-01T00:00:00Z éééé break",
+      "2024-03-01T00:30:00Z éééé recovery",
+      "2024-03-02T00:00:00Z 端子台 break",
+    ])
+    expect_output("downtime --from 2024-03-01 --until 2024-03-03 --by day --below 100", [
+      "from                      port         up     down  unknown  longest  breaks  framing  parity  overruns",
+      "2024-03-01T00:00:00.000Z  éééé    97.916%    30m0s       0s    30m0s       1        0       0         0",
+      "2024-03-02T00:00:00.000Z  端子台   0.000%  24h0m0s       0s  24h0m0s       1        0       0         0",
+    ])
+  })
+}
+
 // A slow model of the spec, which keeps plain lists and calls none of the program's code. There
 // are few ports and times, so that reports often tie, repeat and arrive out of order. The times
 // are on the edges of hours and windows, and just beside them.

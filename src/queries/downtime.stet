@@ -38,22 +38,43 @@ pub fn Downtime.add(edit self, event: Event) {
   }
 }
 
-pub fn Downtime.into_table(take self, rack: Rack) -> Text {
+pub fn Downtime.write_table<E>(take self, rack: Rack, write: fn([u8]) fails E) {
   ports = rack.ports.keys().filter(name => listings.is_chosen(name, @chosen)).sorted()
   var timelines = List<Timeline>()
   for port in ports {
     timelines.push(Timeline.new(rack.ports[port], @errors.swap_remove(port) else []))
   }
 
-  var rows: List<List<Text>> = [@with_from("from", headings)]
+  // There may be too many rows to hold, so each part's are made twice: to measure, and to print.
+  var widest = @with_from("from", headings)
   for part in @period.parts {
-    from = "{part.start}"
-    for row in ranked_rows(timelines, part, @below) {
-      rows.push(@with_from(from, row.cells(ports[row.port_index])))
-    }
+    for row in @part_cells(ports, timelines, part) { widen(edit widest, row) }
   }
 
-  unicode.format_table(rows, @with_from(unicode.Align.left, alignments))
+  write(@lined_up([@with_from("from", headings)], widest))
+  for part in @period.parts {
+    write(@lined_up(@part_cells(ports, timelines, part), widest))
+  }
+}
+
+fn Downtime.part_cells(self, ports: [Text], timelines: [Timeline], part: Span) -> List<List<Text>> {
+  from = "{part.start}"
+  ranked_rows(timelines, part, @below)
+    .map(row => @with_from(from, row.cells(ports[row.port_index])))
+}
+
+fn widen(edit widest: List<Text>, row: [Text]) {
+  for column, cell in row {
+    if unicode.display_width(cell) > unicode.display_width(widest[column]) { widest[column] = cell }
+  }
+}
+
+// Formats some of the table's rows. The row of `widest` cells sets the columns, and is then
+// dropped.
+fn Downtime.lined_up(self, take rows: List<List<Text>>, widest: List<Text>) -> Text {
+  rows.insert(0, widest)
+  text = unicode.format_table(rows, @with_from(unicode.Align.left, alignments))
+  text.cut('\n').1 else panic("each row ends with a line feed")
 }
 
 // Adds the first column's entry, if the table has a column for each part's start.
