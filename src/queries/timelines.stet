@@ -3,7 +3,8 @@ pub module
 
 import /src/ports/events { Kind }
 import /src/ports/port_state { Counts, PortState }
-import ./spans { Span, SpanSet }
+import ./instants { has_dropped_again, is_down, is_in_doubt, is_unknown }
+import ./spans { Span, SpanSet, any_holds }
 
 // An open break has no end, so its span runs to the last time that there is.
 const end_of_time = Moment.checked_from_micros(1 << 59) else panic("it's the largest Moment")
@@ -14,15 +15,38 @@ pub type Timeline {
   down: SpanSet,
   lost: SpanSet,            // down or unknown
   errors: List<LineError>,  // in order of time
+  pub readonly state: ProofOnly<PortState>,
+}
+  claim every instant in Int.min_value()..end_of_time.micros() {
+    @down.holds(instant) == is_down(@state, instant)
+      and @lost.holds(instant) == (is_down(@state, instant) or is_unknown(@state, instant))
+  }
+  claim is_in_order(@errors)
+
+spec fn is_in_order(errors: [LineError]) -> Bool {
+  every later in 0..errors.size {
+    every earlier in 0..later { errors[earlier].at <= errors[later].at }
+  }
 }
 
 pub fn Timeline.new(state: PortState, take errors: List<LineError>) -> Timeline {
+  claim identical(result.state, state) and is_permutation(result.errors, old errors)
+
   down = down_spans(state)
   errors.sort_by(error => error.at)
-  Timeline { down: SpanSet.of(down), lost: SpanSet.of(down + restart_spans(state)), errors }
+  Timeline {
+    down: SpanSet.of(down),
+    lost: SpanSet.of(down + restart_spans(state)),
+    errors,
+    state: proof_only(state),
+  }
 }
 
 fn down_spans(state: PortState) -> List<Span> {
+  claim every instant in Int.min_value()..end_of_time.micros() {
+    any_holds(result, instant) == is_down(state, instant)
+  }
+
   var spans = List<Span>()
   for start, closing in state.closed {
     if closing.gives_length() { spans.push(Span { start, end: closing.end }) }
@@ -34,15 +58,41 @@ fn down_spans(state: PortState) -> List<Span> {
 
 // A restart doesn't say when the line came back, but a later break shows that it had.
 fn restart_spans(state: PortState) -> List<Span> {
+  claim every instant: Int { any_holds(result, instant) == is_in_doubt(state, instant) }
+
   starts = state.break_starts().sorted()
   var spans = List<Span>()
+  prove every start: Moment { starts.has(start) == state.has_break(start) }
   for start, closing in state.closed {
+    invariant every instant: Int {
+      any_holds(spans, instant) == any done, ended in state.closed {
+        not _rest.has(done)
+          and ended.closer is :restart
+          and done.micros() <= instant < ended.end.micros()
+          and not has_dropped_again(state, done, instant)
+      }
+    }
+
     if closing.closer is not :restart { continue }
-    next = starts.get(starts.partition_point(other => other <= start)) else end_of_time
+    next = first_after(starts, start) else end_of_time
+    prove every instant in Int.min_value()..end_of_time.micros() {
+      has_dropped_again(state, start, instant) == (next.micros() <= instant)
+    }
+
     spans.push(Span { start, end: min(closing.end, next) })
   }
 
   spans
+}
+
+fn first_after(times: [Moment], at: Moment) -> Moment? {
+  proved require times.is_sorted()
+  claim if result is some(first) { times.has(first) and first > at }
+  claim every later in times {
+    if later > at { result is some(first) and first <= later }
+  }
+
+  times.get(times.partition_point(other => other <= at))
 }
 
 // What a period held for one port.
@@ -55,6 +105,15 @@ pub fn Summary.error_count(self) -> Int {
 }
 
 pub fn Timeline.summary(self, period: Span) -> Summary {
+  claim result.down.micros() == period.instants().count(instant => is_down(@state, instant))
+  claim result.unknown.micros() == period.instants().count(instant => is_unknown(@state, instant))
+  claim @down.is_longest_run(result.longest, period)
+  claim is_tally(result.counts, @errors, period)
+
+  // No instant counts twice.
+  claim result.down >= 0s and result.unknown >= 0s
+  claim result.down.micros() + result.unknown.micros() <= period.length().micros()
+
   down = @down.coverage(period)
   Summary {
     down: down.total,
@@ -64,14 +123,84 @@ pub fn Timeline.summary(self, period: Span) -> Summary {
   }
 }
 
+spec fn dated_within(errors: [LineError], period: Span, kind: Kind) -> Int {
+  errors.count(error => error.kind == kind and period.start <= error.at < period.end)
+}
+
+spec fn is_tally(counts: Counts, errors: [LineError], period: Span) -> Bool {
+  counts.breaks == dated_within(errors, period, :line_break)
+    and counts.framing == dated_within(errors, period, :framing)
+    and counts.parity == dated_within(errors, period, :parity)
+    and counts.overruns == dated_within(errors, period, :overrun)
+}
+
 fn counts_within(errors: [LineError], period: Span) -> Counts {
+  proved require is_in_order(errors)
+  claim is_tally(result, errors, period)
+
   first = errors.partition_point(error => error.at < period.start)
   past = errors.partition_point(error => error.at < period.end)
   within = errors[first..past]
+  prove every error in errors[..first] { error.at < period.start }
+  prove every error in errors[past..] { error.at >= period.end }
+  prove every error in within { period.start <= error.at < period.end }
+  prove errors == errors[..first] + within + errors[past..]
   Counts {
     breaks: within.count(error => error.kind is :line_break),
     framing: within.count(error => error.kind is :framing),
     parity: within.count(error => error.kind is :parity),
     overruns: within.count(error => error.kind is :overrun),
   }
+}
+
+// Wherever a period is cut in two, the parts add up exactly to the whole.
+pub proof fn parts_add_up(timeline: Timeline, whole: Span, cut: Moment) {
+  require whole.start <= cut <= whole.end
+
+  claim is_sum(
+    timeline.summary(whole),
+    timeline.summary(Span { start: whole.start, end: cut }),
+    timeline.summary(Span { start: cut, end: whole.end }),
+  )
+
+  early = Span { start: whole.start, end: cut }
+  late = Span { start: cut, end: whole.end }
+  prove whole.instants() == early.instants() + late.instants()
+  prove every kind: Kind {
+    dated_within(timeline.errors, whole, kind)
+      == dated_within(timeline.errors, early, kind) + dated_within(timeline.errors, late, kind)
+  }
+}
+
+spec fn is_sum(whole: Summary, early: Summary, late: Summary) -> Bool {
+  whole.down.micros() == early.down.micros() + late.down.micros()
+    and whole.unknown.micros() == early.unknown.micros() + late.unknown.micros()
+    and whole.counts.breaks == early.counts.breaks + late.counts.breaks
+    and whole.counts.framing == early.counts.framing + late.counts.framing
+    and whole.counts.parity == early.counts.parity + late.counts.parity
+    and whole.counts.overruns == early.counts.overruns + late.counts.overruns
+}
+
+// Two ports that differ only in breaks that were closed at restart have the same down time.
+pub proof fn restarts_add_no_down_time(a: Timeline, b: Timeline, period: Span) {
+  require a.state.open_since == b.state.open_since
+  require every start, closing in a.state.closed {
+    closing.closer is :restart or b.state.closed.get(start) == closing
+  }
+
+  require every start, closing in b.state.closed {
+    closing.closer is :restart or a.state.closed.get(start) == closing
+  }
+
+  claim a.summary(period).down == b.summary(period).down
+
+  prove every instant in period.instants() {
+    is_down(a.state, instant) == is_down(b.state, instant)
+  }
+
+  count_same(
+    period.instants(),
+    instant => is_down(a.state, instant),
+    instant => is_down(b.state, instant),
+  )
 }
