@@ -24,6 +24,8 @@ pub Percent is FromText {
 // This rounds down, so only the whole is 100%.
 pub fn Percent.share(part: Duration, whole: Duration) -> Percent {
   require 0s <= part <= whole, whole > 0s
+  claim result.thousandths == 100_000 * part.micros() / whole.micros()
+  claim (result.thousandths == 100_000) == (part == whole)
 
   thousandths = 100_000.mul_div(part.micros(), whole.micros(), :floor)
   Percent { thousandths: thousandths else panic("a share is at most the whole") }

@@ -16,6 +16,16 @@ pub table BadPeriod | message: LogLine {
 }
 
 pub type Period { pub readonly whole: Span, pub readonly by: Unit?, pub readonly parts: List<Span> }
+  // The parts have no gap or overlap, so each instant of the period is in just one.
+  claim are_consecutive(@parts, @whole.start, @whole.end)
+
+spec fn are_consecutive(parts: [Span], start: Moment, end: Moment) -> Bool {
+  if parts.is_empty() { return start == end }
+  parts[0].start == start
+    and parts[parts.size - 1].end == end
+    and (every part in parts { part.start < part.end })
+    and every index in 1..parts.size { parts[index - 1].end == parts[index].start }
+}
 
 // The period ends at `until`, or now if that's sooner. Without `by`, it's all one part.
 pub fn Period.new(from: Moment, until: Moment?, now: Moment, by: Unit?) -> Period {
@@ -24,6 +34,8 @@ pub fn Period.new(from: Moment, until: Moment?, now: Moment, by: Unit?) -> Perio
 
   var parts = List<Span>(), start = from
   while start < end {
+    invariant start <= end and are_consecutive(parts, from, start)
+
     if parts.size == max_parts { fail BadPeriod.too_many_parts }
     cut = if by is some(unit) { min(start.round_down(unit.length) + unit.length, end) } else { end }
     parts.push(Span { start, end: cut })
