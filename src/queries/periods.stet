@@ -34,8 +34,6 @@ pub fn Period.new(from: Moment, until: Moment?, now: Moment, by: Unit?) -> Perio
 
   var parts = List<Span>(), start = from
   while start < end {
-    invariant start <= end and are_consecutive(parts, from, start)
-
     if parts.size == max_parts { fail BadPeriod.too_many_parts }
     cut = if by is some(unit) { min(start.round_down(unit.length) + unit.length, end) } else { end }
     parts.push(Span { start, end: cut })

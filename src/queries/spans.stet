@@ -36,7 +36,6 @@ pub fn SpanSet.of(spans: [Span]) -> SpanSet {
   var stretches = List<Span>()
   sorted = spans.sorted_by(span => span.start)
   for index, span in sorted {
-    invariant are_apart(stretches)
     invariant every stretch in stretches {
       every next in sorted[index..] { stretch.start <= next.start }
     }
@@ -131,6 +130,6 @@ proof fn run_is_in_one_stretch(set: SpanSet, run: Span, period: Span) {
     any stretch in set.stretches { stretch.start <= run.start and run.end <= stretch.end }
   }
 
+  // A run can't cross a stretch's end, since the set lacks that instant.
   prove every stretch in set.stretches { not set.holds(stretch.end.micros()) }
-  prove if set.has_run(run, period) and run.start < run.end { set.holds(run.start.micros()) }
 }

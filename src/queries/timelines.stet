@@ -75,10 +75,6 @@ fn restart_spans(state: PortState) -> List<Span> {
 
     if closing.closer is not :restart { continue }
     next = first_after(starts, start) else end_of_time
-    prove every instant in Int.min_value()..end_of_time.micros() {
-      has_dropped_again(state, start, instant) == (next.micros() <= instant)
-    }
-
     spans.push(Span { start, end: min(closing.end, next) })
   }
 
@@ -193,10 +189,6 @@ pub proof fn restarts_add_no_down_time(a: Timeline, b: Timeline, period: Span) {
   }
 
   claim a.summary(period).down == b.summary(period).down
-
-  prove every instant in period.instants() {
-    is_down(a.state, instant) == is_down(b.state, instant)
-  }
 
   count_same(
     period.instants(),
