@@ -61,6 +61,35 @@ may have come back sooner, or later.
 `worse` lists the ports with more errors in the latest window than in the one before, by default the
 last 24 hours. `counts` totals each port's errors, and `events` lists every event as it was recorded.
 
+### Downtime
+
+    downtime --from TIME [--until TIME] [--by day|hour] [--below PERCENT] [--port NAME]
+
+    $ line-ledger downtime --from 2027-01-06 --until 2027-01-06T15:00:00Z
+    port        up   down  unknown  longest  breaks  framing  parity  overruns
+    ttyS1  95.555%  40m0s       0s    40m0s       1        0       1         0
+    ttyS0  99.722%  2m30s       0s    2m30s       1        0       0         0
+
+The period includes its start but not its end, which is now if `--until` is left out or later than now.
+TIME is in RFC 3339, or is a bare date, meaning midnight UTC. `worse --until` takes a bare date too.
+
+At each instant a port is one of these:
+- *Down*, inside a break that `breaks` gives a length for, or from the start of an open break onward.
+  Breaks that overlap count once.
+- *Unknown*, if it isn't down but is inside a break that was closed at restart. That stops at the
+  restart, or at the start of the port's next break by time, whichever is sooner.
+- *Up* otherwise. A break whose closing is dated before its start adds no time.
+
+`up` is rounded down, so `100.000%` means that nothing was lost. `longest` is the longest unbroken
+stretch of down time within the period. The counts are of the errors dated within it, so a break that
+began earlier adds time but no count. Every port in the ledger gets a row. The most time lost (down plus
+unknown) comes first, then the most errors, then by name.
+
+`--by` cuts the period at each UTC midnight or whole hour, into at most 10,000 parts. Each is reported as
+a period of its own, with its start in a first column, `from`. `--below` keeps only the rows whose `up`
+is less than PERCENT, a number from 0 to 100 with at most three decimals. The exit code is still 0.
+
+### Every command
 The ledger is in ./data, or the folder that `--data DIR` names. The exit code is 1 if a line was
 refused, 2 for a wrong command line, 3 if the ledger is missing, in use, damaged or can't be written,
 and 4 if standard input or output fails. A question whose reader stops early, as `head` does, ends
@@ -68,7 +97,8 @@ quietly with 141.
 
 Every command replays the whole history. Three million events take 70 MB on disk, about two seconds to
 record, and under a second to replay. A start after a crash may copy the log, and then needs that much
-free space again.
+free space again. A year's `downtime` by hour, for 100 ports and that many events, takes about three
+seconds and 100 MB of memory.
 
 ## Limits
 - Every start closes the open breaks, even after a clean stop, and their recoveries are then refused.
@@ -77,6 +107,8 @@ free space again.
 - Repeated framing, parity and overrun reports each count.
 - A late recovery that was never recorded can't be told from a clock that was set back, and closes the
   open break. That includes one that was refused after a restart, and is then sent again.
+- In `downtime`, up only means that no break was recorded, even if the collector was stopped.
+- An open break's down time becomes unknown if a restart closes it.
 - batches.count is neither synced nor required, so the loss of the log's end can go unnoticed, as the
   next section says.
 - Questions have to be asked as the collector's user, since the log's files are private.
@@ -124,6 +156,19 @@ second or close none, and its events are applied in order. A question changes no
 Proved, of a row of `breaks`: it has a length only if the break is marked as closed by a recovery that
 isn't dated before its start. Gathering the rows, and the length's figure, are only tested.
 
+Proved, of the figures that `downtime` works out from a port's breaks and a list of its errors:
+- `down` and `unknown` are exactly the microseconds of the period in which the port was down or unknown,
+  as defined above, and `longest` is its longest unbroken stretch of down time there. The counts are
+  those of the listed errors that are dated within the period.
+- Wherever a period is cut in two, `down`, `unknown` and the counts in the parts add up to the whole's.
+- `down` plus `unknown` never exceeds the period.
+- A break that was closed at restart never adds to `down`.
+- A share is rounded down, and is 100% only if it's the whole. The parts of a period have no gap or
+  overlap.
+
+Gathering each port's errors from the replay, where the period ends and is cut, and turning the figures
+into rows (`up`, the order, the filters and the layout) are only tested.
+
 The proofs cover one run, and stop at the calls to the log. These are only tested:
 - That replay after a crash gives the synced events in their order, that the collector and the
   questions replay all of them, and so that a restart's closings reach the disk exactly once. The
@@ -138,7 +183,7 @@ The proofs cover one run, and stop at the calls to the log. These are only teste
   refusal, and the exit codes. That a line that's too long is refused once, that every other one that
   isn't blank is taken up, and that no answer waits for a later line. The memory that a long line takes
   was measured by hand.
-- All that the questions print. The answers and all five questions are compared with a plain model, on
+- All that the questions print. The answers and all six questions are compared with a plain model, on
   generated reports, kills, power cuts and restarts. The model reads each restart's exact time from the
   ledger, and checks that it's between the collector's start and its `ready`.
 
