@@ -20,6 +20,9 @@ None.
     exactly to those of the whole.
 11. No instant counts twice, so `down` plus `unknown` never exceeds the period.
 12. A break that was closed at restart never adds to `down`.
+13. `--ignore-under` never changes `unknown` or an error count.
+14. A longer `--ignore-under` never gives a port more `down`. Without the option, nothing is excused.
+15. An outage that's still open is never a blip.
 
 ## Other rules
 - A break that's closed at restart ends at the time of the restart, by the collector's clock. A
@@ -40,6 +43,11 @@ None.
 - `downtime` moves a later `--until` back to now before it checks the period and counts its parts. So a
   `--from` in the future is a wrong command line. That's reported even if the ledger is missing.
 - Any later break stops an unknown stretch, even one that adds no time itself.
+- An outage is judged by its whole length in the ledger, even where the period, a `--by` cut or now
+  leaves only a little of it. Otherwise rule 10 would break.
+- An outage is still open if any of its breaks is, so a short break that touches an open one counts. If
+  a restart closes the open one, the rest is judged alone, since unknown time is no part of an outage.
+- A blip inside a break that was closed at restart counts as up, and doesn't become unknown.
 - A port's name is any printable text without spaces, compared exactly. Blank lines get no answer,
   unless they're too long.
 - A byte-order mark at the start of the input is ignored. It counts toward its line's 4,096 bytes, as a
