@@ -42,7 +42,7 @@ pub fn Downtime.write_table<E>(take self, rack: Rack, write: fn([u8]) fails E) {
   ports = rack.ports.keys().filter(name => listings.is_chosen(name, @chosen)).sorted()
   var timelines = List<Timeline>()
   for port in ports {
-    timelines.push(Timeline.new(rack.ports[port], @errors.swap_remove(port) else []))
+    timelines.push(Timeline.new(rack.ports[port], @errors.swap_remove(port) else [], 0s))
   }
 
   // There may be too many rows to hold, so each part's are made twice: to measure, and to print.

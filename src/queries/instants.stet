@@ -13,6 +13,22 @@ pub spec fn is_down(state: PortState, instant: Int) -> Bool {
     }
 }
 
+// Whether the instant is in an outage that's shorter than `length`: the port is down, but wasn't at
+// two instants on either side, which have less than `length` between them. An outage that's still
+// open has no such instant after it.
+pub spec fn is_in_blip(state: PortState, length: Duration, instant: Int) -> Bool {
+  is_down(state, instant) and any before: Int, after: Int {
+    before < instant < after
+      and after - (before + 1) < length.micros()
+      and not is_down(state, before)
+      and not is_down(state, after)
+  }
+}
+
+pub spec fn counts_as_down(state: PortState, ignore_under: Duration, instant: Int) -> Bool {
+  is_down(state, instant) and not is_in_blip(state, ignore_under, instant)
+}
+
 // Whether another break began after `start`, and no later than the instant.
 pub spec fn has_dropped_again(state: PortState, start: Moment, instant: Int) -> Bool {
   any next: Moment {

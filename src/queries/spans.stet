@@ -54,6 +54,21 @@ pub fn SpanSet.of(spans: [Span]) -> SpanSet {
   SpanSet { stretches }
 }
 
+// Moves out each stretch that's shorter than `length`, unless it lasts until `deadline` or later.
+pub fn SpanSet.split_off_short(edit self, length: Duration, deadline: Moment?) -> SpanSet {
+  var short = List<Span>(), others = List<Span>()
+  for stretch in @stretches {
+    if stretch.length() < length and not (deadline is some(at) and at <= stretch.end) {
+      short.push(stretch)
+    } else {
+      others.push(stretch)
+    }
+  }
+
+  @stretches = others
+  SpanSet { stretches: short }
+}
+
 // Whether `run` is inside `period`, and the set has all of it.
 pub spec fn SpanSet.has_run(self, run: Span, period: Span) -> Bool {
   period.start <= run.start

@@ -3,7 +3,9 @@ pub module
 
 import /src/ports/events { Kind }
 import /src/ports/port_state { Counts, PortState }
-import ./instants { has_dropped_again, is_down, is_in_doubt, is_unknown }
+import ./instants {
+  counts_as_down, has_dropped_again, is_down, is_in_blip, is_in_doubt, is_unknown,
+}
 import ./spans { Span, SpanSet, any_holds }
 
 // An open break has no end, so its span runs to the last time that there is.
@@ -12,14 +14,17 @@ const end_of_time = Moment.checked_from_micros(1 << 59) else panic("it's the lar
 pub data LineError { at: Moment, kind: Kind }
 
 pub type Timeline {
-  down: SpanSet,
-  lost: SpanSet,            // down or unknown
+  down: SpanSet,  // the outages that aren't blips
+  blips: SpanSet,
+  not_up: SpanSet,          // either of those, or unknown
   errors: List<LineError>,  // in order of time
   pub readonly state: ProofOnly<PortState>,
+  pub readonly ignore_under: ProofOnly<Duration>,
 }
   claim every instant in Int.min_value()..end_of_time.micros() {
-    @down.holds(instant) == is_down(@state, instant)
-      and @lost.holds(instant) == (is_down(@state, instant) or is_unknown(@state, instant))
+    @down.holds(instant) == counts_as_down(@state, @ignore_under, instant)
+      and @blips.holds(instant) == is_in_blip(@state, @ignore_under, instant)
+      and @not_up.holds(instant) == (is_down(@state, instant) or is_unknown(@state, instant))
   }
   claim is_in_order(@errors)
 
@@ -29,16 +34,28 @@ spec fn is_in_order(errors: [LineError]) -> Bool {
   }
 }
 
-pub fn Timeline.new(state: PortState, take errors: List<LineError>) -> Timeline {
+// Blips are picked out here, before any period cuts an outage short. With 0s, there are none.
+pub fn Timeline.new(
+  state: PortState,
+  take errors: List<LineError>,
+  ignore_under: Duration,
+) -> Timeline {
   claim identical(result.state, state) and is_permutation(result.errors, old errors)
+  claim result.ignore_under == ignore_under
 
-  down = down_spans(state)
+  spans = down_spans(state)
+  var down = SpanSet.of(spans)
+
+  // An outage that reaches the open break is still open.
+  blips = down.split_off_short(ignore_under, deadline: state.open_since)
   errors.sort_by(error => error.at)
   Timeline {
-    down: SpanSet.of(down),
-    lost: SpanSet.of(down + restart_spans(state)),
+    down,
+    blips,
+    not_up: SpanSet.of(spans + restart_spans(state)),
     errors,
     state: proof_only(state),
+    ignore_under: proof_only(ignore_under),
   }
 }
 
@@ -101,7 +118,8 @@ pub fn Summary.error_count(self) -> Int {
 }
 
 pub fn Timeline.summary(self, period: Span) -> Summary {
-  claim result.down.micros() == period.instants().count(instant => is_down(@state, instant))
+  claim result.down.micros()
+    == period.instants().count(instant => counts_as_down(@state, @ignore_under, instant))
   claim result.unknown.micros() == period.instants().count(instant => is_unknown(@state, instant))
   claim @down.is_longest_run(result.longest, period)
   claim is_tally(result.counts, @errors, period)
@@ -113,7 +131,7 @@ pub fn Timeline.summary(self, period: Span) -> Summary {
   down = @down.coverage(period)
   Summary {
     down: down.total,
-    unknown: @lost.coverage(period).total - down.total,
+    unknown: @not_up.coverage(period).total - down.total - @blips.coverage(period).total,
     longest: down.longest,
     counts: counts_within(@errors, period),
   }
@@ -179,6 +197,7 @@ spec fn is_sum(whole: Summary, early: Summary, late: Summary) -> Bool {
 
 // Two ports that differ only in breaks that were closed at restart have the same down time.
 pub proof fn restarts_add_no_down_time(a: Timeline, b: Timeline, period: Span) {
+  require a.ignore_under == b.ignore_under
   require a.state.open_since == b.state.open_since
   require every start, closing in a.state.closed {
     closing.closer is :restart or b.state.closed.get(start) == closing
@@ -192,7 +211,7 @@ pub proof fn restarts_add_no_down_time(a: Timeline, b: Timeline, period: Span) {
 
   count_same(
     period.instants(),
-    instant => is_down(a.state, instant),
-    instant => is_down(b.state, instant),
+    instant => counts_as_down(a.state, a.ignore_under, instant),
+    instant => counts_as_down(b.state, b.ignore_under, instant),
   )
 }
