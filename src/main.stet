@@ -14,8 +14,8 @@ import ./queries/hours { Hour }
 import ./queries/listings
 import ./queries/percents { Percent }
 import ./queries/periods { BadPeriod, Unit }
-import ./queries/times { AnyTime, Time }
-import ./queries/trends { Trend, Window }
+import ./queries/times { AnyTime, Length, Time }
+import ./queries/trends { Trend }
 
 // Keeps a history of the errors on serial lines.
 data Options {
@@ -37,16 +37,17 @@ data Filter {
 }
 
 data Period {
-  window: Window = 24h,  // the length of each window
+  window: Length = 24h,  // the length of each window
   until: AnyTime?,       // when the latest window ends (now by default)
 }
 
 data DowntimeOptions {
-  from: Time,       // when the period starts, as a date (UTC) or a time
-  until: Time?,     // when it ends (now by default, and at the latest)
-  by: Unit?,        // report each UTC day or hour by itself
-  below: Percent?,  // show only the rows whose up is less than this
-  port: Text?,      // show only this port
+  from: Time,             // when the period starts, as a date (UTC) or a time
+  until: Time?,           // when it ends (now by default, and at the latest)
+  by: Unit?,              // report each UTC day or hour by itself
+  below: Percent?,        // show only the rows whose up is less than this
+  ignore_under: Length?,  // count an outage that's shorter than this as up, unless it's still open
+  port: Text?,            // show only this port
 }
 
 Options is cli.Cli { data as "--data DIR", command as "COMMAND" }
@@ -58,6 +59,7 @@ DowntimeOptions is cli.Cli {
   until as "--until TIME"
   by as "--by UNIT"
   below as "--below PERCENT"
+  ignore_under as "--ignore-under LENGTH"
   port as "--port NAME"
 }
 
@@ -107,7 +109,7 @@ fn print_worsening(folder: Path, period: Period) {
 
 fn print_downtime(folder: Path, options: DowntimeOptions) {
   period = periods.Period.new(options.from.at, options.until?.at, Clock.now(), options.by)
-  var downtime = Downtime.new(period, options.port, options.below)
+  var downtime = Downtime.new(period, options.port, options.below, options.ignore_under else 0s)
   rack = ledger.read(folder, event => downtime.add(event))
   io.with_stdout(add => downtime.write_table(rack, add))
 }

@@ -1015,6 +1015,120 @@ test "downtime lines up wide names by their columns, across its parts" with scen
   })
 }
 
+const april: List<Str> = [
+  "2024-04-01T01:00:00Z s0 break",
+  "2024-04-01T01:00:05Z s0 recovery",
+  "2024-04-01T02:00:00Z s0 break",
+  "2024-04-01T02:00:29.999Z s0 recovery",
+  "2024-04-01T03:00:00Z s0 break",
+  "2024-04-01T03:00:20Z s0 recovery",
+  "2024-04-01T04:00:00Z s0 framing",
+  "2024-04-01T05:00:00Z s1 break",
+  "2024-04-01T05:00:30Z s1 recovery",
+  "2024-04-01T06:00:00Z s2 break",
+  "2024-04-01T06:00:20Z s2 recovery",
+  "2024-04-01T06:00:20Z s2 break",
+  "2024-04-01T06:00:40Z s2 recovery",
+  "2024-04-01T07:00:00Z s2 break",
+  "2024-04-01T07:00:20Z s2 recovery",
+  "2024-04-01T07:00:21Z s2 break",
+  "2024-04-01T07:00:41Z s2 recovery",
+  "2024-04-02T08:00:00Z s3 break",
+  "2024-04-02T08:10:00Z s3 recovery",
+  "2024-04-02T09:00:00Z s3 break",
+  "2024-04-02T09:00:10Z s3 recovery",
+  "2024-04-02T23:00:00Z s4 break",
+]
+
+// Their collector closes the break that `april` leaves open.
+const late_in_april: List<Str> = [
+  "2024-04-02T23:00:10Z s4 break",
+  "2024-04-02T23:00:15Z s4 recovery",
+  "2024-04-02T10:00:20Z s5 break",
+  "2024-04-02T10:00:50Z s5 recovery",
+  "2024-04-02T10:00:00Z s5 break",
+  "2024-04-02T10:00:40Z s5 recovery",
+  "2024-04-02T11:00:30Z s6 break",
+  "2024-04-02T11:01:10Z s6 recovery",
+  "2024-04-02T11:00:00Z s6 break",
+  "2024-04-02T11:00:40Z s6 recovery",
+]
+
+const april_period = "--from 2024-04-01 --until 2024-04-03"
+
+test "downtime can overlook the outages that are shorter than a length" with scenarios {
+  with_tool(() => {
+    expect collect(april).exit_code == 0
+    expect_output("downtime {april_period}", [
+      "port       up     down  unknown  longest  breaks  framing  parity  overruns",
+      "s4    97.916%   1h0m0s       0s   1h0m0s       1        0       0         0",
+      "s3    99.646%   10m10s       0s    10m0s       2        0       0         0",
+      "s2    99.953%    1m20s       0s      40s       4        0       0         0",
+      "s0    99.968%  54.999s       0s  29.999s       3        1       0         0",
+      "s1    99.982%      30s       0s      30s       1        0       0         0",
+    ])
+    expect_output("downtime {april_period} --ignore-under 30s", [
+      "port        up    down  unknown  longest  breaks  framing  parity  overruns",
+      "s4     97.916%  1h0m0s       0s   1h0m0s       1        0       0         0",
+      "s3     99.652%   10m0s       0s    10m0s       2        0       0         0",
+      "s2     99.976%     40s       0s      40s       4        0       0         0",
+      "s1     99.982%     30s       0s      30s       1        0       0         0",
+      "s0    100.000%      0s       0s       0s       3        1       0         0",
+    ])
+    expect_output("downtime {april_period} --ignore-under 30s --by day --below 100", [
+      "from                      port       up    down  unknown  longest  breaks  framing  parity  overruns",
+      "2024-04-01T00:00:00.000Z  s2    99.953%     40s       0s      40s       4        0       0         0",
+      "2024-04-01T00:00:00.000Z  s1    99.965%     30s       0s      30s       1        0       0         0",
+      "2024-04-02T00:00:00.000Z  s4    95.833%  1h0m0s       0s   1h0m0s       1        0       0         0",
+      "2024-04-02T00:00:00.000Z  s3    99.305%   10m0s       0s    10m0s       2        0       0         0",
+    ])
+    expect_output("downtime {april_period} --ignore-under 5001ms --port s0", [
+      "port       up     down  unknown  longest  breaks  framing  parity  overruns",
+      "s0    99.971%  49.999s       0s  29.999s       3        1       0         0",
+    ])
+
+    expect collect(late_in_april).exit_code == 0
+    expect_output("downtime {april_period} --ignore-under 1m", [
+      "port        up   down  unknown  longest  breaks  framing  parity  overruns",
+      "s3     99.652%  10m0s       0s    10m0s       2        0       0         0",
+      "s6     99.959%  1m10s       0s    1m10s       2        0       0         0",
+      "s4     99.994%     0s      10s       0s       2        0       0         0",
+      "s0    100.000%     0s       0s       0s       3        1       0         0",
+      "s2    100.000%     0s       0s       0s       4        0       0         0",
+      "s5    100.000%     0s       0s       0s       2        0       0         0",
+      "s1    100.000%     0s       0s       0s       1        0       0         0",
+    ])
+  })
+}
+
+test "an outage that's cut by midnight, the period or now is judged by its whole length"
+    with scenarios {
+  with_tool(() => {
+    _ = collect(["2024-04-01T23:59:50Z s0 break", "2024-04-02T00:00:20Z s0 recovery"])
+    expect printed_rows("downtime {april_period} --by day --ignore-under 30s")[1..] == [
+      "2024-04-01T00:00:00.000Z s0 99.988% 10s 0s 10s 1 0 0 0",
+      "2024-04-02T00:00:00.000Z s0 99.976% 20s 0s 20s 0 0 0 0",
+    ]
+    expect printed_rows("downtime --from 2024-04-02 --until 2024-04-03 --ignore-under 30s")[1..]
+      == ["s0 99.976% 20s 0s 20s 0 0 0 0"]
+
+    start = Clock.now() - 5s
+    _ = collect(["{start} s1 break", "{start + 1h} s1 recovery"])
+    down = time.format_duration(Clock.now() - start)
+    expect printed_rows("downtime --from {start} --port s1 --ignore-under 1m30s")[1..]
+      == ["s1 0.000% {down} 0s {down} 1 0 0 0"]
+  })
+}
+
+test "the length to ignore is in the help, and has to be longer than 0s" with scenarios {
+  with_tool(() => {
+    expect run_command("downtime --help").stdout.contains("--ignore-under LENGTH")
+    expect_wrong_downtime(
+      "{april_period} --ignore-under {each("0s", "0ms", "-1s", "30", "soon", "")}"
+    )
+  })
+}
+
 // A slow model of the spec, which keeps plain lists and calls none of the program's code. There
 // are few ports and times, so that reports often tie, repeat and arrive out of order. The times
 // are on the edges of hours and windows, and just beside them.

@@ -22,11 +22,17 @@ pub type Downtime {
   period: Period,
   chosen: Text?,
   below: Percent?,
+  ignore_under: Duration,
   errors: Map<Text, List<LineError>>,
 }
 
-pub fn Downtime.new(take period: Period, chosen: Str?, below: Percent?) -> Downtime {
-  Downtime { period, chosen, below, errors: Map() }
+pub fn Downtime.new(
+  take period: Period,
+  chosen: Str?,
+  below: Percent?,
+  ignore_under: Duration,
+) -> Downtime {
+  Downtime { period, chosen, below, ignore_under, errors: Map() }
 }
 
 // The rack has the breaks, but not the times of the other errors, so those are kept from replay.
@@ -42,7 +48,7 @@ pub fn Downtime.write_table<E>(take self, rack: Rack, write: fn([u8]) fails E) {
   ports = rack.ports.keys().filter(name => listings.is_chosen(name, @chosen)).sorted()
   var timelines = List<Timeline>()
   for port in ports {
-    timelines.push(Timeline.new(rack.ports[port], @errors.swap_remove(port) else [], 0s))
+    timelines.push(Timeline.new(rack.ports[port], @errors.swap_remove(port) else [], @ignore_under))
   }
 
   // There may be too many rows to hold, so each part's are made twice: to measure, and to print.

@@ -3,6 +3,8 @@ pub module
 
 import time
 
+pub type Length = Duration where it > 0s, "must be longer than 0s"
+
 // A time in RFC 3339, or a bare date, which means midnight UTC.
 pub data Time { at: Moment }
 

@@ -4,15 +4,14 @@ pub module
 
 import unicode
 import /src/ports/events { Event }
-
-pub type Window = Duration where it > 0s, "must be longer than 0s"
+import ./times { Length }
 
 data Errors { before: Size = 0, latest: Size = 0 }
 
-pub type Trend { end: Moment, window: Window, by_port: Map<Text, Errors> }
+pub type Trend { end: Moment, window: Length, by_port: Map<Text, Errors> }
 
 // The latest window is the one that ends at `end`. A window includes its start but not its end.
-pub fn Trend.new(end: Moment, window: Window) -> Trend { Trend { end, window, by_port: Map() } }
+pub fn Trend.new(end: Moment, window: Length) -> Trend { Trend { end, window, by_port: Map() } }
 
 pub fn Trend.add(edit self, event: Event) {
   age = @end - event.at
