@@ -1332,16 +1332,32 @@ fn Model.state_at(self, at: Moment) -> ModelState {
   state
 }
 
+// Whether the outage around an instant at which the port was down is over, and shorter than
+// `limit`. An outage can only begin or end at an event.
+fn Model.is_blip(self, at: Moment, limit: Duration) -> Bool {
+  times = @events.map(event => event.at)
+  end = times.filter(later => later > at and @state_at(later) is not :down).min() else return false
+  start = times.filter(earlier => earlier <= at and @state_at(earlier - 1us) is not :down).max()
+  end - (start else panic("an outage begins with a break")) < limit
+}
+
 data ModelDowntime { lost: Duration, errors: Int, up: Int, line: Text }
 
 // A port's state only changes at an event, so this steps from each event's time to the next.
-fn Model.downtime(self, port: ModelPort, start: Moment, end: Moment) -> ModelDowntime {
+fn Model.downtime(
+  self,
+  port: ModelPort,
+  start: Moment,
+  end: Moment,
+  ignore_under: Duration?,
+) -> ModelDowntime {
   own = @only(port)
   during = own.events_between(start, end)
   var down = 0s, unknown = 0s, longest = 0s, run = 0s, at = start
   while at < end {
     next = during.map(event => event.at).filter(later => later > at).min() else end
-    state = own.state_at(at)
+    var state = own.state_at(at)
+    if state is :down and ignore_under is some(limit) and own.is_blip(at, limit) { state = :up }
     if state is :down { down += next - at }
     if state is :unknown { unknown += next - at }
     run = if state is :down { run + (next - at) } else { 0s }
@@ -1359,10 +1375,15 @@ fn Model.downtime(self, port: ModelPort, start: Moment, end: Moment) -> ModelDow
   ModelDowntime { lost: down + unknown, errors: own.errors_between(start, end), up, line }
 }
 
-fn Model.downtime_rows(self, start: Moment, end: Moment) -> List<ModelDowntime> {
+fn Model.downtime_rows(
+  self,
+  start: Moment,
+  end: Moment,
+  ignore_under: Duration?,
+) -> List<ModelDowntime> {
   ModelPort.all
     .filter(port => not @only(port).events.is_empty())
-    .map(port => @downtime(port, start, end))
+    .map(port => @downtime(port, start, end, ignore_under))
     .sorted_by(row => (-row.lost, -row.errors, row.line[..]))
 }
 
@@ -1407,9 +1428,16 @@ fn Model.expect_trends(self, window: Duration) {
 }
 
 // The table's layout is compared too, since its columns have to line up across the parts.
-fn Model.expect_downtime(self, start: Moment, end: Moment, filter: Str) {
-  command = "downtime --from {start} --until {end} {filter}"
-  rows = @downtime_rows(start, end)
+fn Model.expect_downtime(
+  self,
+  start: Moment,
+  end: Moment,
+  filter: Str,
+  ignore_under: Duration? = none,
+) {
+  var command = "downtime --from {start} --until {end} {filter}"
+  if ignore_under is some(limit) { command.add(" --ignore-under {limit}") }
+  rows = @downtime_rows(start, end, ignore_under)
   expect printed_rows(command)[1..] == rows.map(row => row.line)
   expect printed_rows("{command} --below 50")[1..]
     == rows.filter(row => row.up < 50_000).map(row => row.line)
@@ -1418,7 +1446,7 @@ fn Model.expect_downtime(self, start: Moment, end: Moment, filter: Str) {
   cuts = [start] + whole_hours.filter(at => start < at < end) + [end]
   var hourly: List<Text> = ["from port up down unknown longest breaks framing parity overruns"]
   for index in 1..cuts.size {
-    for row in @downtime_rows(cuts[index - 1], cuts[index]) {
+    for row in @downtime_rows(cuts[index - 1], cuts[index], ignore_under) {
       hourly.push("{cuts[index - 1]} {row.line}")
     }
   }
@@ -1466,5 +1494,10 @@ test "every answer and question matches a plain model" (steps: List<Step>, last_
     model.expect_downtime(moment(1), moment(6), "")
     model.expect_downtime(moment(2), moment(4), "")
     model.only(:a).expect_downtime(moment(3), moment(7), "--port a")
+
+    model.expect_downtime(moment(0) - 1m, moment(7) + 1m, "", ignore_under: 1h)
+    model.expect_downtime(moment(1), moment(6), "", ignore_under: 3h)
+    model.expect_downtime(moment(2), moment(4), "", ignore_under: 30m)
+    model.only(:a).expect_downtime(moment(3), moment(7), "--port a", ignore_under: 1h + 1ms)
   })
 }

@@ -51,7 +51,16 @@ tail -n "+$((saved + 1))" feed | "$PROGRAM" collect > answers || [ $? = 1 ]
 [ "$(wc -l < hourly)" -eq $((201 * 10000 + 1)) ]
 [ "$(grep -cE '^2020-01-01T00:00:00.000Z +ttyS.*( +1000){4}$' hourly)" -eq 200 ]
 [ "$(grep -cE 'stuck +0.000% +0s +1h0m0s +0s' hourly)" -eq 10000 ]
-rm hourly
+
+# Each outage lasted 600 ms, so a longer limit excuses them all, and leaves the rest as it was.
+"$PROGRAM" downtime --from 2020-01-01 --until 2021-02-20T16:00:00Z --by hour \
+  --ignore-under 601ms > excused
+[ "$(awk 'NR > 1 && $4 == "0s" && $6 == "0s"' excused | wc -l)" -eq $((201 * 10000)) ]
+unknown_and_counts() { awk '{ print $1, $2, $5, $7, $8, $9, $10 }' "$1" | LC_ALL=C sort | cksum; }
+[ "$(unknown_and_counts excused)" = "$(unknown_and_counts hourly)" ]
+"$PROGRAM" downtime --from 2020-01-01 --until 2020-01-02 > daily
+"$PROGRAM" downtime --from 2020-01-01 --until 2020-01-02 --ignore-under 600ms | cmp - daily
+rm hourly excused
 
 # A copy that was cut short is refused, and left as it is.
 cp -R data short
