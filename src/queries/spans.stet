@@ -54,19 +54,82 @@ pub fn SpanSet.of(spans: [Span]) -> SpanSet {
   SpanSet { stretches }
 }
 
+// Whether the set has the instant, but lacks two on either side of it, which have less than
+// `length` between them and come before `deadline`.
+pub spec fn SpanSet.holds_briefly(self, length: Duration, deadline: Moment?, instant: Int) -> Bool {
+  @holds(instant) and any before: Int, after: Int {
+    before < instant < after
+      and after - (before + 1) < length.micros()
+      and not @holds(before)
+      and not @holds(after)
+      and not (deadline is some(at) and at.micros() <= after)
+  }
+}
+
+fn Span.is_short(self, length: Duration, deadline: Moment?) -> Bool {
+  @length() < length and not (deadline is some(at) and at <= @end)
+}
+
 // Moves out each stretch that's shorter than `length`, unless it lasts until `deadline` or later.
 pub fn SpanSet.split_off_short(edit self, length: Duration, deadline: Moment?) -> SpanSet {
+  claim every instant: Int {
+    result.holds(instant) == (old self).holds_briefly(length, deadline, instant)
+  }
+
+  claim every instant: Int {
+    @holds(instant) == ((old self).holds(instant) and not result.holds(instant))
+  }
+
   var short = List<Span>(), others = List<Span>()
-  for stretch in @stretches {
-    if stretch.length() < length and not (deadline is some(at) and at <= stretch.end) {
-      short.push(stretch)
-    } else {
-      others.push(stretch)
+  for index, stretch in @stretches {
+    invariant are_apart(short) and are_apart(others)
+    invariant every done in short {
+      every next in @stretches[index..] { done.end < next.start }
     }
+
+    invariant every done in others {
+      every next in @stretches[index..] { done.end < next.start }
+    }
+
+    invariant every instant: Int {
+      any_holds(short, instant)
+        == (any_holds(@stretches[..index], instant) and @holds_briefly(length, deadline, instant))
+    }
+
+    invariant every instant: Int {
+      any_holds(others, instant)
+        == (any_holds(@stretches[..index], instant)
+          and not @holds_briefly(length, deadline, instant))
+    }
+
+    proof short_stretch_is_held_briefly(self, index, length, deadline)
+    if stretch.is_short(length, deadline) { short.push(stretch) } else { others.push(stretch) }
   }
 
   @stretches = others
   SpanSet { stretches: short }
+}
+
+proof fn short_stretch_is_held_briefly(
+  set: SpanSet,
+  index: Int,
+  length: Duration,
+  deadline: Moment?,
+) {
+  require 0 <= index < set.stretches.size
+
+  claim every instant: Int {
+    if set.stretches[index].holds(instant) {
+      set.holds_briefly(length, deadline, instant)
+        == set.stretches[index].is_short(length, deadline)
+    }
+  }
+
+  stretch = set.stretches[index]
+  prove not set.holds(stretch.start.micros() - 1) and not set.holds(stretch.end.micros())
+  prove every instant: Int {
+    if stretch.holds(instant) { set.holds(instant) }
+  }
 }
 
 // Whether `run` is inside `period`, and the set has all of it.

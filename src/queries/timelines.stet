@@ -195,6 +195,46 @@ spec fn is_sum(whole: Summary, early: Summary, late: Summary) -> Bool {
     and whole.counts.overruns == early.counts.overruns + late.counts.overruns
 }
 
+// A longer limit never adds down time, and leaves the unknown time and the counts as they were.
+pub proof fn longer_limit_only_excuses_down_time(
+  strict: Timeline,
+  lenient: Timeline,
+  period: Span,
+) {
+  require identical(strict.state, lenient.state) and is_permutation(strict.errors, lenient.errors)
+  require strict.ignore_under <= lenient.ignore_under
+
+  claim lenient.summary(period).down <= strict.summary(period).down
+  claim lenient.summary(period).unknown == strict.summary(period).unknown
+  claim lenient.summary(period).counts == strict.summary(period).counts
+}
+
+// Without a limit, all of the down time counts.
+pub proof fn no_limit_excuses_nothing(timeline: Timeline, period: Span) {
+  require timeline.ignore_under == 0s
+
+  claim timeline.summary(period).down.micros()
+    == period.instants().count(instant => is_down(timeline.state, instant))
+}
+
+// Whatever the limit, a port whose line has stayed down is charged for all of the period.
+pub proof fn open_break_is_never_excused(timeline: Timeline, period: Span) {
+  require timeline.state.open_since is some(since) and since <= period.start
+
+  claim timeline.summary(period).down == period.length()
+}
+
+// A break that lasted as long as the limit is charged for every part of it, however small.
+pub proof fn long_break_is_never_excused(timeline: Timeline, start: Moment, period: Span) {
+  require timeline.state.closed.get(start) is some(closing)
+    and closing.gives_length()
+    and closing.end - start >= timeline.ignore_under
+    and start <= period.start
+    and period.end <= closing.end
+
+  claim timeline.summary(period).down == period.length()
+}
+
 // Two ports that differ only in breaks that were closed at restart have the same down time.
 pub proof fn restarts_add_no_down_time(a: Timeline, b: Timeline, period: Span) {
   require a.ignore_under == b.ignore_under
