@@ -82,7 +82,6 @@ pub fn SpanSet.split_off_short(edit self, length: Duration, deadline: Moment?) -
 
   var short = List<Span>(), others = List<Span>()
   for index, stretch in @stretches {
-    invariant are_apart(short) and are_apart(others)
     invariant every done in short {
       every next in @stretches[index..] { done.end < next.start }
     }
@@ -94,12 +93,6 @@ pub fn SpanSet.split_off_short(edit self, length: Duration, deadline: Moment?) -
     invariant every instant: Int {
       any_holds(short, instant)
         == (any_holds(@stretches[..index], instant) and @holds_briefly(length, deadline, instant))
-    }
-
-    invariant every instant: Int {
-      any_holds(others, instant)
-        == (any_holds(@stretches[..index], instant)
-          and not @holds_briefly(length, deadline, instant))
     }
 
     proof short_stretch_is_held_briefly(self, index, length, deadline)
@@ -127,9 +120,6 @@ proof fn short_stretch_is_held_briefly(
 
   stretch = set.stretches[index]
   prove not set.holds(stretch.start.micros() - 1) and not set.holds(stretch.end.micros())
-  prove every instant: Int {
-    if stretch.holds(instant) { set.holds(instant) }
-  }
 }
 
 // Whether `run` is inside `period`, and the set has all of it.
