@@ -43,8 +43,8 @@ None.
 - `downtime` moves a later `--until` back to now before it checks the period and counts its parts. So a
   `--from` in the future is a wrong command line. That's reported even if the ledger is missing.
 - Any later break stops an unknown stretch, even one that adds no time itself.
-- An outage is judged by its whole length in the ledger, even where the period, a `--by` cut or now
-  leaves only a little of it. Otherwise rule 10 would break.
+- An outage's whole length, which rule 10 needs it to be judged by, includes any part that's dated after
+  now.
 - An outage is still open if any of its breaks is, so a short break that touches an open one counts. If
   a restart closes the open one, the rest is judged alone, since unknown time is no part of an outage.
 - A blip inside a break that was closed at restart counts as up, and doesn't become unknown.

@@ -63,7 +63,8 @@ last 24 hours. `counts` totals each port's errors, and `events` lists every even
 
 ### Downtime
 
-    downtime --from TIME [--until TIME] [--by day|hour] [--below PERCENT] [--port NAME]
+    downtime --from TIME [--until TIME] [--by day|hour] [--below PERCENT] [--ignore-under LENGTH]
+             [--port NAME]
 
     $ line-ledger downtime --from 2027-01-06 --until 2027-01-06T15:00:00Z
     port        up   down  unknown  longest  breaks  framing  parity  overruns
@@ -88,6 +89,16 @@ unknown) comes first, then the most errors, then by name.
 `--by` cuts the period at each UTC midnight or whole hour, into at most 10,000 parts. Each is reported as
 a period of its own, with its start in a first column, `from`. `--below` keeps only the rows whose `up`
 is less than PERCENT, a number from 0 to 100 with at most three decimals. The exit code is still 0.
+
+`--ignore-under` overlooks blips. An *outage* is an unbroken stretch of down time, so breaks that overlap
+or touch are one. An outage that's shorter than LENGTH is a *blip*, and its time counts as up: it adds
+nothing to `down` or `longest`, and `up`, the order and `--below` follow from that. LENGTH is written as
+for `worse --window`, such as `500ms`, `30s` or `1m30s`, and must be longer than `0s`.
+- An outage of LENGTH or more counts in full. It's judged by its whole length, so a row that has only
+  part of it can show a `down` or `longest` of less than LENGTH.
+- An outage that's still open is never a blip.
+- `unknown` and the counts don't change. A blip's breaks are still counted, and still stop an unknown
+  stretch.
 
 ### Every command
 The ledger is in ./data, or the folder that `--data DIR` names. The exit code is 1 if a line was
@@ -158,16 +169,19 @@ isn't dated before its start. Gathering the rows, and the length's figure, are o
 
 Proved, of the figures that `downtime` works out from a port's breaks and a list of its errors:
 - `down` and `unknown` are exactly the microseconds of the period in which the port was down or unknown,
-  as defined above, and `longest` is its longest unbroken stretch of down time there. The counts are
-  those of the listed errors that are dated within the period.
+  as defined above, and `longest` is its longest unbroken stretch of down time there. `down` and
+  `longest` leave out the blips, and nothing else. The counts are those of the listed errors that are
+  dated within the period.
+- With no LENGTH, nothing is a blip. A longer one never gives more `down`, and none changes `unknown` or
+  a count. An open break is never excused, and nor is any part of a break that lasted LENGTH or more.
 - Wherever a period is cut in two, `down`, `unknown` and the counts in the parts add up to the whole's.
 - `down` plus `unknown` never exceeds the period.
 - A break that was closed at restart never adds to `down`.
 - A share is rounded down, and is 100% only if it's the whole. The parts of a period have no gap or
   overlap.
 
-Gathering each port's errors from the replay, where the period ends and is cut, and turning the figures
-into rows (`up`, the order, the filters and the layout) are only tested.
+Gathering each port's errors from the replay, reading LENGTH and passing it on, where the period ends and
+is cut, and turning the figures into rows (`up`, the order, the filters and the layout) are only tested.
 
 The proofs cover one run, and stop at the calls to the log. These are only tested:
 - That replay after a crash gives the synced events in their order, that the collector and the
