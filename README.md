@@ -147,41 +147,43 @@ Proved, of the ports' state that the collector and the questions work from:
 - A break is closed by the first recovery or restart on its port that follows it, and then never
   changes. It's marked with which, and ends at that event's time. If that's before its start, it ends
   at its start and is marked as of unknown length. So it never ends before it starts.
-- A new event is refused only if it would count a break twice, open a second, close none, or repeat a
-  recovery that's dated before the open break. Replay applies just the first three.
+- The rules refuse a report only if it would count a break twice, open a second or close none, or if it
+  repeats a recorded recovery that's dated before the open break.
 
 Proved, of the collector:
-- Before it takes a report, each break that the replay left open is closed at restart, at the clock's
-  time, and the log has confirmed just those closings, as one batch.
-- A line that it takes up gets `ok` exactly if it can be read and the rules allow it. That report is
-  then added, and a refused line adds nothing.
-- A recovery that's already recorded is never added to close a break that began after its time.
-- It never takes up more than 4,096 bytes as one line, or asks its buffered reader for a longer line.
-- Each `ok` that's printed stands for one added report, in order, and has that report's number. No
-  answer is printed until the log has confirmed every event that was added.
-- The batches that it gives the log decode to the added events, in their order.
+- Before it takes a report, it closes each break that the replay left open, at the clock's time, and the
+  log confirms those closings, all together.
+- It accepts a line exactly if it can read a report from it and the rules allow that report. A refused
+  line adds nothing.
+- It never accepts a line of more than 4,096 bytes.
+- A recovery that's already recorded is never accepted to close a break that began after its time.
+- It gives the log nothing but those closings and the accepted reports, once each and in their order.
+- Each `ok` stands for one accepted report, in order, and has that report's number. No answer is printed
+  until the log has confirmed every report that was accepted. That every line does get its answer is only
+  tested.
 
-Proved, of replay: a batch that can be read is accepted unless it would count a break twice, open a
-second or close none, and its events are applied in order. A question changes no file.
+Proved, of replay: the events of a batch that can be read are applied in order, unless one would count a
+break twice, open a second or close none. A question changes no file.
 
-Proved, of a row of `breaks`: it has a length only if the break is marked as closed by a recovery that
-isn't dated before its start. Gathering the rows, and the length's figure, are only tested.
+Proved, of `breaks`: a row shows a length only if a recovery closed the break, and wasn't dated before its
+start. That every break is listed, with the right times and length, is only tested.
 
 Proved, of the figures that `downtime` works out from a port's breaks and a list of its errors:
-- `down` and `unknown` are exactly the microseconds of the period in which the port was down or unknown,
-  as defined above, and `longest` is its longest unbroken stretch of down time there. `down` and
-  `longest` leave out the blips, and nothing else. The counts are those of the listed errors that are
-  dated within the period.
-- With no LENGTH, nothing is a blip. A longer one never gives more `down`, and none changes `unknown` or
-  a count. An open break is never excused, and nor is any part of a break that lasted LENGTH or more.
+- `down` is exactly the time in the period that the port was down, leaving out blips, and `longest` is the
+  longest unbroken stretch of it. `unknown` is exactly the time that it was unknown.
+- The counts are of the errors in that list that are dated within the period.
+- Without `--ignore-under`, nothing is a blip. A longer LENGTH never gives more `down`, and no LENGTH
+  changes `unknown` or a count.
+- An open break is never excused, and nor is any part of a break that lasted LENGTH or more.
 - Wherever a period is cut in two, `down`, `unknown` and the counts in the parts add up to the whole's.
 - `down` plus `unknown` never exceeds the period.
 - A break that was closed at restart never adds to `down`.
-- A share is rounded down, and is 100% only if it's the whole. The parts of a period have no gap or
-  overlap.
+- The parts that `--by` makes have no gap or overlap.
+- A percentage is rounded down, so a part that's less than the whole is never 100%.
 
-Gathering each port's errors from the replay, reading LENGTH and passing it on, where the period ends and
-is cut, and turning the figures into rows (`up`, the order, the filters and the layout) are only tested.
+The rest of `downtime` is only tested: gathering each port's errors, reading the options and passing them
+on, where the period ends and is cut, and turning the figures into rows. That includes which time `up` is
+a percentage of, the order, the filters and the layout.
 
 The proofs cover one run, and stop at the calls to the log. These are only tested:
 - That replay after a crash gives the synced events in their order, that the collector and the
@@ -194,12 +196,12 @@ The proofs cover one run, and stop at the calls to the log. These are only teste
 - That damage is refused, and that a crash isn't taken for damage. A small log is cut at every length,
   and has each of its batches' bytes changed.
 - Splitting the input into lines, turning a line into a report, the reason and line number in a
-  refusal, and the exit codes. That a line that's too long is refused once, that every other one that
-  isn't blank is taken up, and that no answer waits for a later line. The memory that a long line takes
-  was measured by hand.
+  refusal, and the exit codes. That each line is handled just once, that none is skipped unless it's
+  blank, and that no answer waits for a later line. The memory that a long line takes was measured by
+  hand.
 - All that the questions print. The answers and all six questions are compared with a plain model, on
   generated reports, kills, power cuts and restarts. The model reads each restart's exact time from the
   ledger, and checks that it's between the collector's start and its `ready`.
 
-Checked on every replay: the log's checksums, that it has as many batches as batches.count says, and
-that each saved event obeys the rules that replay applies.
+Checked on every replay: the log's checksums, that it has at least as many batches as batches.count says,
+and that no saved event counts a break twice, opens a second or closes none.
