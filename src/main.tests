@@ -363,6 +363,48 @@ test "a restart before a break's start doesn't end the break before it began" wi
   })
 }
 
+const before_2001 = "the time is before 2001"
+const over_a_day_ahead = "the time is over a day ahead"
+
+test "a misdated break or recovery is refused, and doesn't spoil downtime" with scenarios {
+  with_tool(() => {
+    result = collect([
+      "1970-01-01T00:00:05Z ttyS0 break",
+      "2024-03-05T09:00:00Z ttyS0 recovery",
+      "1970-01-01T00:00:06Z ttyS0 parity",
+      "2024-03-05T09:00:00Z ttyS1 break",
+      "2072-03-05T09:05:00Z ttyS1 recovery",
+      "2072-03-05T09:06:00Z ttyS1 break",
+      "2024-03-05T09:05:00Z ttyS1 recovery",
+      "2001-01-01T00:59:59.999999+01:00 ttyS2 break",
+      "2001-01-01T00:00:00Z ttyS2 break",
+      "1970-01-01T00:00:07Z ttyS2 recovery",
+      "2072-03-05T09:07:00Z ttyS2 overrun",
+    ])
+    expect result.exit_code == 1
+    expect result.stdout == lines([
+      "ready 0",
+      "refused line 1: {before_2001}",
+      "refused line 2: the port has no break open",
+      "ok 1",
+      "ok 2",
+      "refused line 5: {over_a_day_ahead}",
+      "refused line 6: {over_a_day_ahead}",
+      "ok 3",
+      "refused line 8: {before_2001}",
+      "ok 4",
+      "ok 5",
+      "ok 6",
+    ])
+    expect_output("downtime --from 2024-03-05 --until 2024-03-06", [
+      "port         up  down  unknown  longest  breaks  framing  parity  overruns",
+      "ttyS1   99.652%  5m0s       0s     5m0s       1        0       0         0",
+      "ttyS0  100.000%    0s       0s       0s       0        0       0         0",
+      "ttyS2  100.000%    0s       0s       0s       0        0       0         0",
+    ])
+  })
+}
+
 test "a question about a ledger that isn't there is an error" with scenarios {
   with_tool(() => {
     expect run_command("{each("counts", "downtime --from 2020-01-01")} --data typo")
