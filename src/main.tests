@@ -405,6 +405,44 @@ test "a misdated break or recovery is refused, and doesn't spoil downtime" with 
   })
 }
 
+test "a date is judged to the microsecond, by the clock as its line arrives" with scenarios {
+  sim.set_max_delay(0ms)  // The clock stands still while a line is handled.
+  with_tool(() => {
+    process = start_command("collect")
+    send(process, "", "ready 0")
+    set_clock(each("2001-01-01T00:00:00Z", "2026-12-01T09:00:00Z", "2072-03-05T09:00:00Z"))
+    limit = Clock.now() + 24h
+    reports = [
+      "{limit + 1us} a break",
+      "{limit} a break",
+      "{limit + 1us} a recovery",
+      "{limit} a recovery",
+    ]
+    process.type_text(reports.join("\n") + "\n")
+    process.close_input()
+    expect process.wait_for_exit(5s) == 1
+    expect process.stdout() == lines([
+      "ready 0",
+      "refused line 1: {over_a_day_ahead}",
+      "ok 1",
+      "refused line 3: {over_a_day_ahead}",
+      "ok 2",
+    ])
+  })
+}
+
+test "an unset clock refuses nothing as ahead, but still a break before 2001" with scenarios {
+  with_tool(() => {
+    set_clock(each("1970-01-01T00:00:00Z", "2000-12-31T23:59:00Z"))
+    result = collect([
+      "{Clock.now()} a break",
+      "2072-03-05T09:00:00Z a break",
+      "9999-01-01T00:00:00Z a recovery",
+    ])
+    expect result.stdout == lines(["ready 0", "refused line 1: {before_2001}", "ok 1", "ok 2"])
+  })
+}
+
 test "a question about a ledger that isn't there is an error" with scenarios {
   with_tool(() => {
     expect run_command("{each("counts", "downtime --from 2020-01-01")} --data typo")
@@ -1187,12 +1225,16 @@ table ModelKind | word: Str {
   overrun       | "overrun"
 }
 
+// The ticks of an era lie on both sides of a limit on dates.
+type Era = turn_of_2001 | next_day
+
 data Report { tick: Tick, port: ModelPort, kind: ModelKind }
 
 type Step =
   | report(Report)
   | flap(Report, end: Tick)
   | resend(drop: Tick, which: u8)  // A line drops, and then one of its recoveries is sent again.
+  | misdated(Report, Era)
   | restart(Stop, at: Tick)
 
 data ModelEvent { at: Moment, port: ModelPort, word: Text }
@@ -1201,12 +1243,27 @@ type Model { events: List<ModelEvent> = [], breaks: List<ModelBreak> = [] }
 
 fn moment(tick: Tick) -> Moment { Moment.from_seconds(1_800_000_000) + offsets[tick] }
 
+fn Report.event(self, era: Era? = none) -> ModelEvent {
+  at = match era {
+    none => moment(@tick)
+    some(:turn_of_2001) => start_of_2001() - 1h + offsets[@tick]
+    some(:next_day) => moment(@tick) + 24h
+  }
+
+  ModelEvent { at, port: @port, word: @kind.word }
+}
+
+fn start_of_2001() -> Moment { time.parse("2001-01-01T00:00:00Z") else panic("it's a time") }
+
 fn ModelEvent.line(self) -> Text { "{@at} {@port} {@word}" }
 
 fn Model.report_count(self) -> Int { @events.count(event => event.word != "restart") }
 
 // Records the event, or returns why it's refused.
 fn Model.record(edit self, event: ModelEvent) -> Str? {
+  if event.word == "break" and event.at < start_of_2001() { return before_2001 }
+  if event.word is "break" | "recovery" and event.at > Clock.now() + 24h { return over_a_day_ahead }
+
   open_index = @breaks.find_where(known => known.port == event.port and known.closed_by is none)
   if event.word == "break" {
     if @breaks.any(known => known.port == event.port and known.start == event.at) {
@@ -1251,11 +1308,10 @@ fn Model.start_collector(edit self, near: Moment) -> HostProcess {
 }
 
 // Runs one collector on the reports, and expects it to answer each as the model does.
-fn Model.run_collector(edit self, started: Moment, reports: [Report], stop: Stop) {
+fn Model.run_collector(edit self, started: Moment, reports: [ModelEvent], stop: Stop) {
   process = @start_collector(started)
   var input = "", expected = "ready {@report_count()}\n"
-  for index, sent in reports {
-    event = ModelEvent { at: moment(sent.tick), port: sent.port, word: sent.kind.word }
+  for index, event in reports {
     input.add("{event.line()}\n")
     if @record(event) is some(reason) {
       expected.add("refused line {index + 1}: {reason}\n")
@@ -1502,21 +1558,22 @@ test "every answer and question matches a plain model" (steps: List<Step>, last_
     with scenarios {
   sim.set_max_delay(0ms)  // This keeps the time that a collector takes to start short.
   with_tool(() => {
-    var model = Model {}, pending = List<Report>(), started = moment(0)
+    var model = Model {}, pending = List<ModelEvent>(), started = moment(0)
     var recoveries = List<Report>()
     for step in steps {
       match step {
-        :report(sent) => pending.push(sent)
+        :report(sent) => pending.push(sent.event())
+        :misdated(sent, era) => pending.push(sent.event(era))
         :flap(sent, end) => {
-          pending.push(Report { ..sent, kind: :drop })
+          pending.push(Report { ..sent, kind: :drop }.event())
           recovery = Report { ..sent, tick: end, kind: :recovery }
-          pending.push(recovery)
+          pending.push(recovery.event())
           recoveries.push(recovery)
         }
         :resend(drop, which) => if not recoveries.is_empty() {
           recovery = recoveries[Int(which) % recoveries.size]
-          pending.push(Report { ..recovery, tick: drop, kind: :drop })
-          pending.push(recovery)
+          pending.push(Report { ..recovery, tick: drop, kind: :drop }.event())
+          pending.push(recovery.event())
         }
         :restart(stop, at) => {
           model.run_collector(started, pending, stop)

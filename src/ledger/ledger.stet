@@ -9,7 +9,9 @@ import bytes
 import error
 import server/wal
 import /src/ports/events { Event }
-import /src/ports/histories { is_lawful, may_arrive, spares_later_breaks }
+import /src/ports/histories {
+  is_before_2001, is_far_ahead, is_lawful, may_arrive, spares_later_breaks,
+}
 import /src/ports/rack { Rack }
 import ./batch_count
 
@@ -33,6 +35,9 @@ pub unique type Ledger {
 
   // No recovery that's already recorded goes to the log to close a break that began after its time.
   claim every index, event in @unsynced { spares_later_breaks(@synced + @unsynced[..index], event) }
+
+  // No break goes to the log that would have its port down before 2001.
+  claim every event in @unsynced { not (event.kind is :line_break and is_before_2001(event.at)) }
 
 // Whether the log has confirmed a batch of just these events, during the call.
 pub spec fn was_logged(events: [Event]) -> Bool {
@@ -108,6 +113,11 @@ pub fn Ledger.add(edit self, event: Event) {
     @unsynced == old @unsynced + [event] and @rack.history == old @rack.history + [event]
   } else {
     @unsynced == old @unsynced and identical(@rack, old @rack)
+  }
+
+  // No report begins or ends down time more than a day after the clock.
+  claim if succeeds and event.kind is :line_break | :recovery {
+    last Clock.now returned now and not is_far_ahead(event.at, now)
   }
 
   @rack.admit(event)

@@ -42,6 +42,13 @@ pub spec fn may_follow(history: [Event], event: Event) -> Bool {
   }
 }
 
+pub spec fn is_before_2001(at: Moment) -> Bool { at < Moment.from_seconds(978_307_200) }
+
+// A clock that's before 2001 is unset, so nothing is ahead of it.
+pub spec fn is_far_ahead(at: Moment, now: Moment) -> Bool {
+  not is_before_2001(now) and at - now > 24h
+}
+
 // A new event has one more rule, which a saved one needn't obey: it can't repeat a recovery that's
 // dated before its port's open break.
 pub spec fn may_arrive(history: [Event], event: Event) -> Bool {
