@@ -23,6 +23,8 @@ None.
 13. `--ignore-under` never changes `unknown` or an error count.
 14. A longer `--ignore-under` never gives a port more `down`. Without the option, nothing is excused.
 15. An outage that's still open is never a blip.
+16. No new break is dated before 2001, and no new break or recovery more than 24 hours after the
+    collector's clock, unless that clock is itself before 2001.
 
 ## Other rules
 - A break that's closed at restart ends at the time of the restart, by the collector's clock. A

@@ -32,6 +32,12 @@ The number after `ready` or `ok` is how many reports the ledger holds. A crash c
 a report and answering it, so if the last answer was `ok 4` and the restart says `ready 6`, two more
 were saved. A break that's sent again is refused, but any other error would count again.
 
+A break that's dated before 2001-01-01T00:00:00Z is refused with `the time is before 2001`. A break or
+recovery that's dated more than 24 hours after the collector's clock, as its line is read, is refused with
+`the time is over a day ahead`, and a refused recovery leaves its break open. A clock that's itself before
+2001 is unset, so then nothing is refused as ahead. Dates are checked after a line's form, and before its
+port's state. Any other report may have any date.
+
 A recovery closes its port's open break. If it's dated before that break's start, the clock may have
 been set back, so the break ends where it began, with an unknown length. But if the port already has a
 recovery that was reported with that very time, this one is refused with `this recovery is already
@@ -115,6 +121,8 @@ seconds and 100 MB of memory.
 - Every start closes the open breaks, even after a clean stop, and their recoveries are then refused.
 - A break is known by its port and its start, so a second one with the same start is refused. A line
   that flaps needs times with fractions of a second.
+- A wrong date that's within the bounds above is believed, and no report can be taken back.
+- A collector whose clock is over a day slow refuses good breaks and recoveries.
 - Repeated framing, parity and overrun reports each count.
 - A late recovery that was never recorded can't be told from a clock that was set back, and closes the
   open break. That includes one that was refused after a restart, and is then sent again.
@@ -148,7 +156,8 @@ Proved, of the ports' state that the collector and the questions work from:
   changes. It's marked with which, and ends at that event's time. If that's before its start, it ends
   at its start and is marked as of unknown length. So it never ends before it starts.
 - The rules refuse a report only if it would count a break twice, open a second or close none, or if it
-  repeats a recorded recovery that's dated before the open break.
+  repeats a recorded recovery that's dated before the open break, or if its date is out of the bounds
+  that "Recording" gives.
 
 Proved, of the collector:
 - Before it takes a report, it closes each break that the replay left open, at the clock's time, and the
@@ -157,6 +166,8 @@ Proved, of the collector:
   line adds nothing.
 - It never accepts a line of more than 4,096 bytes.
 - A recovery that's already recorded is never accepted to close a break that began after its time.
+- It never accepts a break that's dated before 2001. Nor does it accept a break or recovery that's over
+  24 hours ahead of the clock as it handles that line, unless the clock is before 2001.
 - It gives the log nothing but those closings and the accepted reports, once each and in their order.
 - Each `ok` stands for one accepted report, in order, and has that report's number. No answer is printed
   until the log has confirmed every report that was accepted. That every line does get its answer is only
@@ -190,8 +201,8 @@ The proofs cover one run, and stop at the calls to the log. These are only teste
   questions replay all of them, and so that a restart's closings reach the disk exactly once. The
   real program is run under simulated kills, power cuts, disk faults and races, and the built one is
   killed during a million reports.
-- That ledgers from earlier builds open with the same events. There are two samples, one of them with a
-  repeated recovery.
+- That ledgers from earlier builds open with the same events. There are three samples, among them a
+  repeated recovery and misdated reports.
 - That a question gets each event once, even if a collector starts while it's reading.
 - That damage is refused, and that a crash isn't taken for damage. A small log is cut at every length,
   and has each of its batches' bytes changed.

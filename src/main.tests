@@ -1,12 +1,15 @@
 // These tests run the real main on a simulated machine.
+import bytes
 import codec
 import sim
 import time
 import unicode
 import server/scenarios {
   CommandResult, HostProcess, becomes_true, check_concurrent, power_loss, read_file_bytes,
-  move_clock, remove_file, write_file, run_command, set_disk_fault, start_command, wait,
+  move_clock, remove_file, write_file, run_command, set_disk_fault, start_command, wait, main_host,
 }
+import server/wal
+import ./ports/events { Event, Kind }
 
 fn with_tool(scene: fn()) { scenarios.run(main, autostart: false, scene) }
 
@@ -22,6 +25,22 @@ fn send(process: HostProcess, text: Str, answer: Str) {
 
 fn set_clock(now: Str) {
   move_clock((time.parse(now) else panic("it's a time")) - Clock.now())
+}
+
+// Saves a log of these reports, a batch for each, without asking whether they'd be accepted today.
+fn save_unchecked(reports: [Str]) {
+  main_host().run_function(() => {
+    var log = wal.open_blocking("data", "events", _ => true)
+    for report in reports {
+      [stamp, port, word] = report.words().list() else panic("a report has three words")
+      at = time.parse(stamp) else panic("it's a time")
+      kind = Kind.all.first_where(known => known.word == word) else panic("it's a kind")
+      batch: List<Event> = [Event { at, port, kind }]
+      log.append(bytes.encode(batch))
+    }
+
+    wal.ended(log)
+  })
 }
 
 type Stop = end_of_input | kill | power_cut
@@ -354,7 +373,7 @@ test "a break that's closed at restart has that end, and no length" with scenari
 
 test "a restart before a break's start doesn't end the break before it began" with scenarios {
   with_tool(() => {
-    _ = collect(["9999-01-01T00:00:00Z ttyS0 break"])
+    save_unchecked(["9999-01-01T00:00:00Z ttyS0 break"])
     _ = collect([])
     expect_output("breaks", [
       "port   start                     end                        lasted  closed by",
@@ -410,7 +429,7 @@ test "a date is judged to the microsecond, by the clock as its line arrives" wit
   with_tool(() => {
     process = start_command("collect")
     send(process, "", "ready 0")
-    set_clock(each("2001-01-01T00:00:00Z", "2026-12-01T09:00:00Z", "2072-03-05T09:00:00Z"))
+    set_clock(each("2001-01-01T00:00:00.001Z", "2026-12-01T09:00:00Z", "2072-03-05T09:00:00Z"))
     limit = Clock.now() + 24h
     reports = [
       "{limit + 1us} a break",
@@ -797,6 +816,24 @@ test "a ledger that holds a repeated recovery opens as it was, and takes no more
   })
 }
 
+// A log from a build that accepted any date, and invisible characters in a port's name.
+const log_with_oddities: List<Str> = [
+  "0a323138343231333439362031200a0a38343537333633383420313520a303503bad424269c0097f1a404b4c",
+  "4161c0abe11e0007decc91740b4161c0097f1e00e42911e612064461e2808b0a0a3337323735313338313820",
+  "3d37360a",
+]
+
+test "a ledger that holds misdated reports opens as it was" with scenarios {
+  with_tool(() => {
+    write_log(from_hex(log_with_oddities.join("")))
+    expect collect([]) == CommandResult { stdout: "ready 3\n" }
+    expect_output("events --port a", [
+      "1970-01-01T00:00:05.000Z a break",
+      "2072-03-05T09:05:00.000Z a recovery",
+    ])
+  })
+}
+
 test "an hour has the breaks that it began with, and then its events by time" with scenarios {
   with_tool(() => {
     _ = collect([
@@ -981,7 +1018,7 @@ test "downtime ends now, if it's given no end or a later one" with scenarios {
 
 test "downtime can cover thousands of years, and shows one lost microsecond" with scenarios {
   with_tool(() => {
-    _ = collect([
+    save_unchecked([
       "0000-01-01T00:00:00Z ancient break",
       "1969-12-31T23:59:59.999999Z brief break",
       "1970-01-01T00:00:00Z brief recovery",

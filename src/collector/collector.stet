@@ -59,7 +59,9 @@ pub fn collect(folder: Path) -> Int {
 fn add_report(edit open_ledger: Ledger, line: [u8], line_number: Int) -> Answer {
   // Every report that can be read and that the rules allow is accepted, and no other.
   claim (result is :ok(_))
-    == (feed.parse_report(line) returns event and may_arrive(old open_ledger.rack.history, event))
+    == (feed.parse_report(line) returns event
+      and last Clock.now returned now
+      and may_arrive(old open_ledger.rack.history, event, now))
 
   // An `ok` means that this very report was added, and a refusal that nothing was.
   claim if result is :ok(count) {

@@ -108,7 +108,7 @@ pub fn open(folder: Path) -> Ledger {
 
 // Adds an event, unless its port's rules refuse it. It isn't on disk until `sync`.
 pub fn Ledger.add(edit self, event: Event) {
-  claim succeeds == may_arrive(old @rack.history, event)
+  claim last Clock.now returned now and succeeds == may_arrive(old @rack.history, event, now)
   claim if succeeds {
     @unsynced == old @unsynced + [event] and @rack.history == old @rack.history + [event]
   } else {
@@ -120,7 +120,7 @@ pub fn Ledger.add(edit self, event: Event) {
     last Clock.now returned now and not is_far_ahead(event.at, now)
   }
 
-  @rack.admit(event)
+  @rack.admit(event, Clock.now())
   @unsynced.push(event)
 }
 

@@ -4,8 +4,10 @@ import /src/ports/events { Kind }
 
 with Fs, Disk, FileInfo, FileControl = FakeDisk.new()
 
+const start = Moment.from_seconds(1_700_000_000)
+
 fn event(second: Int, port: Str, kind: Kind) -> Event {
-  Event { at: Moment.from_seconds(second), port, kind }
+  Event { at: start + second * 1s, port, kind }
 }
 
 fn restart_of(port: Str) -> Event { Event { at: Clock.now(), port, kind: :restart } }
@@ -184,7 +186,7 @@ test "a reading never mixes a batch that was taken back with the ones that repla
   var seen = List<Int>()
   replace_after = each(1..=kept.size + 1)
   _ = read("data", saved => {
-    seen.push(saved.at.seconds())
+    seen.push((saved.at - start).seconds())
     if seen.size == replace_after {
       Fs.files["data/events.0"] = concat([before["data/events.0"].trim_chars("\0"), "torn"])
       var next = open("data")
@@ -193,6 +195,6 @@ test "a reading never mixes a batch that was taken back with the ones that repla
     }
   })
 
-  first = kept.map(added => added.at.seconds())
+  first = kept.map(added => (added.at - start).seconds())
   expect seen == first + [10] or seen == first + [20, 21]
 }

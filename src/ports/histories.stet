@@ -49,9 +49,13 @@ pub spec fn is_far_ahead(at: Moment, now: Moment) -> Bool {
   not is_before_2001(now) and at - now > 24h
 }
 
-// A new event has one more rule, which a saved one needn't obey: it can't repeat a recovery that's
-// dated before its port's open break.
-pub spec fn may_arrive(history: [Event], event: Event) -> Bool {
+// A new event has more rules, which a saved one needn't obey. A break can't be dated before 2001,
+// and neither it nor a recovery far ahead of the clock. Nor can it repeat a recovery that's dated
+// before its port's open break.
+pub spec fn may_arrive(history: [Event], event: Event, now: Moment) -> Bool {
+  if event.kind is :line_break and is_before_2001(event.at) { return false }
+  if event.kind is :line_break | :recovery and is_far_ahead(event.at, now) { return false }
+
   is_early = down_since(history, event.port) is some(start) and event.at < start
   may_follow(history, event) and not (event.kind is :recovery and is_early and history.has(event))
 }

@@ -15,6 +15,8 @@ pub fn Closing.gives_length(self) -> Bool { @closer is :recovery and not @was_cl
 pub data Counts { breaks: Size = 0, framing: Size = 0, parity: Size = 0, overruns: Size = 0 }
 
 pub table Refusal   | message: Str {
+  before_2001       | "the time is before 2001"
+  far_ahead         | "the time is over a day ahead"
   repeated_break    | "this break is already recorded"
   repeated_recovery | "this recovery is already recorded"
   already_open      | "the port already has a break open"

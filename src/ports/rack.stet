@@ -5,6 +5,9 @@ import ./events { Event, Kind }
 import ./histories { closing_of, down_since, has_break, is_lawful, may_arrive, may_follow }
 import ./port_state { PortState, Refusal }
 
+// A clock that says an earlier time than this has never been set.
+const start_of_2001 = Moment.from_seconds(978_307_200)
+
 pub type Rack {
   pub readonly ports: Map<Text, PortState> = Map(),
   pub readonly report_count: Size = 0,  // the events that ports reported, which leaves out restarts
@@ -89,11 +92,16 @@ pub fn Rack.record(edit self, event: Event) {
   @history = proof_only(@history + [event])
 }
 
-// Records an event that has just arrived. Replay uses `record`, since a ledger from an earlier
-// build may hold a repeated recovery, and the break that it closed has to stay closed.
-pub fn Rack.admit(edit self, event: Event) {
-  claim succeeds == may_arrive(old @history, event)
+// Records an event that arrived at `now`. Replay uses `record`, since a ledger from an earlier
+// build may hold a misdated report or a repeated recovery, and has to keep its events.
+pub fn Rack.admit(edit self, event: Event, now: Moment) {
+  claim succeeds == may_arrive(old @history, event, now)
   claim if fails { identical(self, old self) } else { @history == old @history + [event] }
+
+  if event.kind is :line_break and event.at < start_of_2001 { fail Refusal.before_2001 }
+  if event.kind is :line_break | :recovery and now >= start_of_2001 and event.at > now + 24h {
+    fail Refusal.far_ahead
+  }
 
   if event.kind is :recovery
       and @ports.get(event.port) is some(state)

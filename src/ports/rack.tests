@@ -1,8 +1,8 @@
 import ./port_state { Counts }
 
-fn event(second: Int, port: Str, kind: Kind) -> Event {
-  Event { at: Moment.from_seconds(second), port, kind }
-}
+fn moment(second: Int) -> Moment { start_of_2001 + second * 1s }
+
+fn event(second: Int, port: Str, kind: Kind) -> Event { Event { at: moment(second), port, kind } }
 
 test "each port has its own counts and its own break" {
   var rack = Rack.new()
@@ -12,7 +12,7 @@ test "each port has its own counts and its own break" {
   rack.record(event(3, "a", :recovery))
   expect rack.ports["a"].counts == Counts { breaks: 1 } and rack.ports["a"].open_since is none
   expect rack.ports["b"].counts == Counts { breaks: 1, parity: 1 }
-  expect rack.ports["b"].open_since == Moment.from_seconds(1)
+  expect rack.ports["b"].open_since == moment(1)
 }
 
 test "a refused event doesn't add its port" {
@@ -23,27 +23,34 @@ test "a refused event doesn't add its port" {
 
 test "a restart's time isn't taken for a recovery's" {
   var rack = Rack.new()
-  rack.admit(event(1, "a", :line_break))
-  _ = rack.settle(Moment.from_seconds(2))
-  rack.admit(event(3, "a", :line_break))
-  rack.admit(event(2, "a", :recovery))
+  rack.admit(event(1, "a", :line_break), moment(9))
+  _ = rack.settle(moment(2))
+  rack.admit(event(3, "a", :line_break), moment(9))
+  rack.admit(event(2, "a", :recovery), moment(9))
   expect rack.ports["a"].open_since is none
 }
 
 test "a restart closes a later break, even at the time of a recorded recovery" {
   var rack = Rack.new()
-  rack.admit(event(1, "a", :line_break))
-  rack.admit(event(2, "a", :recovery))
-  rack.admit(event(3, "a", :line_break))
-  expect rack.admit(event(2, "a", :recovery)) fails :repeated_recovery
-  expect rack.settle(Moment.from_seconds(2)) == [event(2, "a", :restart)]
+  rack.admit(event(1, "a", :line_break), moment(9))
+  rack.admit(event(2, "a", :recovery), moment(9))
+  rack.admit(event(3, "a", :line_break), moment(9))
+  expect rack.admit(event(2, "a", :recovery), moment(9)) fails :repeated_recovery
+  expect rack.settle(moment(2)) == [event(2, "a", :restart)]
 }
 
 test "settling closes just the open breaks, and only the first time" {
   var rack = Rack.new()
   for port in ["a", "b", "c"] { rack.record(event(1, port, :line_break)) }
   rack.record(event(2, "b", :recovery))
-  expect rack.settle(Moment.from_seconds(9)) == [event(9, "a", :restart), event(9, "c", :restart)]
-  expect rack.settle(Moment.from_seconds(10)).is_empty()
+  expect rack.settle(moment(9)) == [event(9, "a", :restart), event(9, "c", :restart)]
+  expect rack.settle(moment(10)).is_empty()
   expect rack.ports.all((_, state) => state.closed.size == 1)
+}
+
+test "a clock is set from the first instant of 2001" {
+  var rack = Rack.new()
+  ahead = event(100_000, "a", :line_break)
+  expect rack.admit(ahead, moment(0)) fails :far_ahead
+  rack.admit(ahead, moment(0) - 1us)
 }
