@@ -737,6 +737,31 @@ test "removing the count accepts what's left of a ledger that was cut short" wit
   })
 }
 
+const restore_backup = "restore a backup"
+const remove_count = "remove batches.count"
+
+test "a last batch that was changed needs a backup, with or without the count" with scenarios {
+  with_tool(() => {
+    _ = collect(["2027-01-06T10:00:00Z ttyS0 parity"])
+    _ = collect(["2027-01-06T10:01:00Z ttyS1 framing"])
+    saved = read_file_bytes("data/events.0") else panic("the log is in its first file")
+    write_file("data/events.0", saved.replace("ttyS1", "ttyS9"))
+    if each(true, false) { remove_file("data/batches.count") }
+
+    expect_refused_as_damaged()
+    complaint = run_command(each("events", "collect")).stderr
+    expect complaint.contains(restore_backup) and not complaint.contains(remove_count)
+  })
+}
+
+test "a log whose only batch is garbled needs a backup" with scenarios {
+  with_tool(() => {
+    write_log("\n2184213496 1 \n\n3325427777 15 xxP;xBBixxxxxxxxxxxEttyS0\n\n4184369204 =56\n")
+    expect_refused_as_damaged()
+    expect run_command(each("events", "collect")).stderr.contains(restore_backup)
+  })
+}
+
 // A log that the built program wrote, without its padding, and its count. It has two batches.
 const saved_log: List<Str> = [
   "0a323138343231333439362031200a0a3336383637333538323820313520a603503bad424269c0097f1e01ea",
