@@ -680,18 +680,19 @@ fn ledger_files() -> List<List<u8>?> {
   names.map(name => read_file_bytes("data/{name}"))
 }
 
+const every_command: List<Str> = [
+  "events",
+  "counts",
+  "breaks",
+  "hour 2027-01-07T08",
+  "worse",
+  "downtime --from 2020-01-01",
+  "collect",
+]
+
 fn expect_refused_as_damaged() {
   before = ledger_files()
-  downtime = "downtime --from 2020-01-01"
-  for command in [
-    "events",
-    "counts",
-    "breaks",
-    "hour 2027-01-07T08",
-    "worse",
-    downtime,
-    "collect",
-  ] {
+  for command in every_command {
     result = run_command(command)
     expect result.exit_code == 3 and result.stdout == "" and result.stderr.contains("damaged")
   }
@@ -759,6 +760,83 @@ test "a log whose only batch is garbled needs a backup" with scenarios {
     write_log("\n2184213496 1 \n\n3325427777 15 xxP;xBBixxxxxxxxxxxEttyS0\n\n4184369204 =56\n")
     expect_refused_as_damaged()
     expect run_command(each("events", "collect")).stderr.contains(restore_backup)
+  })
+}
+
+type LogShape =
+  | in_first_file
+  | in_second_file  // as it is after a start that found a torn write
+  | unlawful        // Its checksums are right, but its second batch closes no break.
+
+type Harm = cut | changed_byte | zeroed_end
+data Damage { harm: Harm, is_to_second_file: Bool, place: u8 }
+type Damages = List<Damage> where it.size <= 2
+
+fn record_log(shape: LogShape) {
+  saved = record_five_batches()
+  match shape {
+    :in_first_file => {}
+    :in_second_file => {
+      end = saved.find_bytes("last-port\n") else panic("the last batch ends with its port's name")
+      write_file("data/events.0", concat([saved[..end], "last-port\ntorn"]))
+      expect collect([]).stdout == "ready 5\n"
+    }
+    :unlawful => {
+      for name in ["events.0", "events.1"] { remove_file("data/{name}") }
+      save_unchecked(five_reports[1..] + five_reports[..1])
+    }
+  }
+}
+
+fn Damage.apply(self) {
+  path = if @is_to_second_file { "data/events.1" } else { "data/events.0" }
+  var contents = read_file_bytes(path) else return
+  last = contents.find_last_where(byte => byte != 0) else return
+  at = last * @place / 255
+  match @harm {
+    :cut => contents.truncate(at)
+    :changed_byte => contents[at] ^= 1
+    :zeroed_end => for edit byte in contents[at..] { byte = 0 }
+  }
+
+  write_file(path, contents)
+}
+
+// Returns the remedy that every command refuses the ledger with, or none if they all open it.
+fn advised_remedy() -> Str? {
+  before = ledger_files()
+  results = every_command.map(command => run_command(command))
+  if results.all(result => result.exit_code == 0) { return none }
+
+  complaint = results[0].stderr
+  for result in results { expect result.exit_code == 3 and result.stderr == complaint }
+  expect ledger_files() == before
+  expect complaint.contains("damaged")
+  expect complaint.contains(restore_backup) != complaint.contains(remove_count)
+  if complaint.contains(restore_backup) { return restore_backup }
+  expect complaint.contains("keep a copy of the folder")
+  remove_count
+}
+
+test "any damage gets one remedy, which is to remove the count just if that cures it" (
+  shape: LogShape,
+  damages: Damages,
+) with scenarios {
+  with_tool(() => {
+    record_log(shape)
+    for damage in damages { damage.apply() }
+    remedy = advised_remedy() else return
+
+    remove_file("data/batches.count")
+    expect advised_remedy() == if remedy == remove_count { none } else { restore_backup }
+  })
+}
+
+test "a log that has lost its end needs a backup if the rest can't be replayed" with scenarios {
+  with_tool(() => {
+    record_log(:unlawful)
+    Damage { harm: :cut, is_to_second_file: false, place: 170 }.apply()
+    expect advised_remedy() == restore_backup
   })
 }
 
