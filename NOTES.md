@@ -25,6 +25,7 @@ None.
 15. An outage that's still open is never a blip.
 16. No new break is dated before 2001, and no new break or recovery more than 24 hours after the
     collector's clock, unless that clock is itself before 2001.
+17. A refusal that says to remove batches.count is always cured by that.
 
 ## Other rules
 - A break that's closed at restart ends at the time of the restart, by the collector's clock. A
@@ -62,4 +63,5 @@ None.
 - A damaged ledger is refused and left as it is. That includes one that has lost its end, within the
   limits that README.md gives. A write that a crash tore was never answered, and is dropped at the next
   start.
+- A batch that can't be read or breaks a rule is damage, and needs a backup, even if its checksum is right.
 - Nothing is ever removed from the ledger.

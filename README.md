@@ -131,13 +131,16 @@ seconds and 100 MB of memory.
 - batches.count is neither synced nor required, so the loss of the log's end can go unnoticed, as the
   next section says.
 - Questions have to be asked as the collector's user, since the log's files are private.
-- A log that's damaged in the middle is refused whole. The remedy is a backup.
+- A log that's damaged in the middle, or in its last batch, is refused whole. The remedy is a backup.
 
 ## Damage and backups
 Every command refuses a damaged ledger, and leaves it as it is. Reports that arrive together are saved
 as one batch, and batches.count says how many batches the log has confirmed. So a log that was cut
-short, or damaged in its last batch, is refused too. To go on with what's left of such a log, keep a
-copy of the folder, and remove batches.count.
+short is refused too. Each refusal gives its one remedy, on standard error:
+- If the log has only lost its end, keep a copy of the folder, and `remove batches.count`. The ledger then
+  opens with what's left.
+- For any other damage, `restore a backup`. That includes a changed byte, even in the last batch, and a
+  missing file of the log.
 
 The loss of the log's end goes unnoticed in two cases:
 - batches.count is missing, damaged or just as old as the log, as when a whole backup is restored. A
@@ -206,6 +209,8 @@ The proofs cover one run, and stop at the calls to the log. These are only teste
 - That a question gets each event once, even if a collector starts while it's reading.
 - That damage is refused, and that a crash isn't taken for damage. A small log is cut at every length,
   and has each of its batches' bytes changed.
+- That every command gives the same remedy for damage, and that removing batches.count cures just the
+  ledgers that it's advised for.
 - Splitting the input into lines, turning a line into a report, the reason and line number in a
   refusal, and the exit codes. That each line is handled just once, that none is skipped unless it's
   blank, and that no answer waits for a later line. The memory that a long line takes was measured by

@@ -720,7 +720,8 @@ test "a missing file of the log is named, and isn't taken for lost batches" with
     remove_file(each("data/events.0", "data/events.1"))
     expect_refused_as_damaged()
     expect run_command(each("counts", "collect")).stderr
-      == "line-ledger: the ledger is damaged: events.0 or events.1 is missing\n"
+      == "line-ledger: the ledger is damaged: events.0 or events.1 is missing. "
+        + "To go on, restore a backup\n"
   })
 }
 
@@ -729,7 +730,8 @@ test "removing the count accepts what's left of a ledger that was cut short" wit
     write_file("data/events.0", record_five_batches()[..100])
     expect run_command("counts") == CommandResult {
       exit_code: 3,
-      stderr: "line-ledger: the ledger is damaged: only 2 of its 5 batches are left\n",
+      stderr: "line-ledger: the ledger is damaged: only 2 of its 5 batches are left. "
+        + "To go on with those, keep a copy of the folder, and remove batches.count\n",
     }
 
     remove_file("data/batches.count")
@@ -878,7 +880,7 @@ test "a ledger that an earlier build saved can be read, and its count still hold
     ])
 
     write_file("data/events.0", log[..150])
-    expect run_command("events").stderr.ends_with("only 1 of its 2 batches are left\n")
+    expect run_command("events").stderr.contains("only 1 of its 2 batches are left. ")
   })
 }
 

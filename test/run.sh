@@ -74,7 +74,7 @@ for command in events counts collect; do
   "$PROGRAM" --data short "$command" < /dev/null > output 2> complaint || code=$?
   [ "$code" = 3 ]
   [ ! -s output ]
-  grep -q damaged complaint
+  grep -qE 'damaged.*(restore a backup|remove batches.count)' complaint
 done
 cksum short/* | cmp - sums
 

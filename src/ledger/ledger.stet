@@ -74,9 +74,10 @@ pub fn open(folder: Path) -> Ledger {
   claim before wal.open_blocking(_, _, _) { check_complete returned _ }
 
   // What's settled is the state that the replay left, so a break that was replayed isn't forgotten.
+  claim never uses replay_batch except [check_complete, restore_batch]
   claim before Rack.settle(rack, _) {
-    not replay_batch called
-      or (last replay_batch(replayed, _, _) returned _ and identical(replayed, rack))
+    not restore_batch called
+      or (last restore_batch(replayed, _) returned _ and identical(replayed, rack))
   }
 
   check_complete(folder)
@@ -84,8 +85,10 @@ pub fn open(folder: Path) -> Ledger {
   var rack = Rack.new(), batches: Size = 0
   log = wal.open_blocking(folder, log_name, batch => {
     batches += 1
-    replay_batch(edit rack, batch, _ => {})
-  })
+    restore_batch(edit rack, batch)
+  }) catch error.Error { cause: :damaged, .. } {
+    fail damaged_log()
+  }
 
   if not log.is_ok() {
     fail error.other("the disk has no room to recover the ledger")
@@ -104,6 +107,11 @@ pub fn open(folder: Path) -> Ledger {
 
   ledger.sync()
   ledger
+}
+
+// The replay that a collector goes on from, which `open`'s claims have to tell from a check's.
+fn restore_batch(edit rack: Rack, batch: [u8]) -> Bool {
+  replay_batch(edit rack, batch, _ => {})
 }
 
 // Adds an event, unless its port's rules refuse it. It isn't on disk until `sync`.
@@ -175,7 +183,24 @@ pub fn read(folder: Path, visit: fn(Event)) -> Rack {
 
 // Fails if the log is damaged, or lacks a batch that it once confirmed.
 pub fn check_complete(folder: Path) {
-  read_batches(folder, _ => true) catch error.Error { cause: :missing, .. } {}
+  if looks_complete(folder) { return }
+
+  // The remedy depends on whether what's left can be replayed.
+  _ = read(folder, _ => {}) catch error.Error { cause: :missing, .. } { return }
+}
+
+// This is quick, since it counts the batches without replaying them.
+fn looks_complete(folder: Path) -> Bool {
+  confirmed = batch_count.read(folder)
+  var found = 0
+  wal.read(folder, log_name, _ => {
+    found += 1
+    true
+  }) catch error.Error { cause: :damaged | :missing | :busy, .. } {
+    return false
+  }
+
+  found >= confirmed
 }
 
 // Passes each batch to `replay`, once and in order. A collector that starts meanwhile may trim the
@@ -206,19 +231,31 @@ fn try_read_batches(folder: Path, replay: fn([u8]) -> Bool) {
     found += 1
     replay(batch)
   }) catch e {
+    if e.cause is :damaged { fail damaged_log() }
     if e.cause is :missing and confirmed > 0 {
-      fail damaged("the ledger is damaged: events.0 or events.1 is missing")
+      fail damaged("the ledger is damaged: events.0 or events.1 is missing", :backup)
     }
 
     fail e
   }
 
+  // All that's left has been replayed, so nothing but the count stands in the way.
   if found < confirmed {
-    fail damaged("the ledger is damaged: only {found} of its {confirmed} batches are left")
+    fail damaged("the ledger is damaged: only {found} of its {confirmed} batches are left", :count)
   }
 }
 
-fn damaged(reason: error.Sentence) -> error.Error { error.new_with_cause(500, reason, :damaged) }
+table Remedy | advice: error.Sentence {
+  backup     | "To go on, restore a backup"
+  count      | "To go on with those, keep a copy of the folder, and remove batches.count"
+}
+
+fn damaged(reason: error.Sentence, remedy: Remedy) -> error.Error {
+  error.new_with_cause(500, "{reason}. {remedy.advice}", :damaged)
+}
+
+// This replaces the log's own errors for damage, which give no remedy, or one for other programs.
+fn damaged_log() -> error.Error { damaged("the journal is damaged", :backup) }
 
 // Replay goes through the rules that every saved event obeys. Returns false if the batch can't be
 // read or breaks one, which the log then reports as damage.
