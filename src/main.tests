@@ -1111,6 +1111,21 @@ test "downtime has a row for every port, with the most time lost first" with sce
   })
 }
 
+fn no_port(name: Str) -> Text { "line-ledger: the ledger has no port named {name}\n" }
+
+test "a mistyped port doesn't look as if it met its target" with scenarios {
+  with_tool(() => {
+    _ = collect(["2024-03-05T09:00:00Z ttyS1 break", "2024-03-05T09:05:00Z ttyS1 recovery"])
+    expect run_command("downtime --from 2024-03-05 --until 2024-03-06 --below 99.9 --port ttys1")
+      == CommandResult {
+        stdout: "port  up  down  unknown  longest  breaks  framing  parity  overruns\n",
+        stderr: no_port("ttys1"),
+      }
+
+    expect run_command("events --port ttyS9") == CommandResult { stderr: no_port("ttyS9") }
+  })
+}
+
 test "downtime ends now, if it's given no end or a later one" with scenarios {
   with_tool(() => {
     start = Clock.now() - 1h
