@@ -243,8 +243,8 @@ const morning: List<Str> = [
   "2027-01-07T09:59:00.000Z ttyS0 recovery",
 ]
 
-fn expect_output(command: Str, expected: [Str]) {
-  expect run_command(command) == CommandResult { stdout: lines(expected) }
+fn expect_output(command: Str, expected: [Str], notice: Str = "") {
+  expect run_command(command) == CommandResult { stdout: lines(expected), stderr: notice }
 }
 
 test "events are listed as they were recorded, for all ports or one" with scenarios {
@@ -252,7 +252,7 @@ test "events are listed as they were recorded, for all ports or one" with scenar
     expect collect(morning).exit_code == 0
     expect_output("events", morning)
     expect_output("events --port ttyS1", [morning[0], morning[5]])
-    expect_output("events --port ttyS9", [])
+    expect_output("events --port ttyS9", [], no_port("ttyS9"))
   })
 }
 
@@ -1100,9 +1100,11 @@ test "downtime has a row for every port, with the most time lost first" with sce
       "port       up     down  unknown  longest  breaks  framing  parity  overruns",
       "s2    88.541%  2h30m0s   3h0m0s   2h0m0s       3        0       0         0",
     ])
-    expect_output("downtime --from 2024-03-01 --port s9", [
-      "port  up  down  unknown  longest  breaks  framing  parity  overruns",
-    ])
+    expect_output(
+      "downtime --from 2024-03-01 --port s9",
+      ["port  up  down  unknown  longest  breaks  framing  parity  overruns"],
+      no_port("s9"),
+    )
     expect_output("worse --until 2024-03-02", [
       "port  before  latest  rise",
       "s0         1       3    +2",
@@ -1123,6 +1125,20 @@ test "a mistyped port doesn't look as if it met its target" with scenarios {
       }
 
     expect run_command("events --port ttyS9") == CommandResult { stderr: no_port("ttyS9") }
+  })
+}
+
+// The ledger's one port has no row in most of these answers.
+test "every question that takes --port says so, just if the ledger lacks it" with scenarios {
+  with_tool(() => {
+    _ = collect(["2019-03-05T09:00:00Z ttyS1 parity"])
+    name: Str = each("ttyS1", "ttys1", "ttyS", "ttyS10")
+    for command in every_command + ["downtime --from 2020-01-01 --below 99.9"] {
+      if not run_command("{command} --help").stdout.contains("--port") { continue }
+      result = run_command("{command} --port {name}")
+      expect result.exit_code == 0
+      expect result.stderr == if name == "ttyS1" { "" } else { no_port(name) }
+    }
   })
 }
 
@@ -1192,9 +1208,11 @@ test "downtime reports each hour as a period of its own" with scenarios {
         "2024-03-02T23:00:00.000Z  s2    100.000%     0s       0s       0s       0        0       0         0",
       ],
     )
-    expect_output("downtime --from 2024-03-01 --until 2024-03-02 --by day --port s9", [
-      "from  port  up  down  unknown  longest  breaks  framing  parity  overruns",
-    ])
+    expect_output(
+      "downtime --from 2024-03-01 --until 2024-03-02 --by day --port s9",
+      ["from  port  up  down  unknown  longest  breaks  framing  parity  overruns"],
+      no_port("s9"),
+    )
   })
 }
 
@@ -1643,9 +1661,9 @@ fn Model.downtime_rows(
 }
 
 // Returns the lines that a command prints, without their padding.
-fn printed_rows(command: Str) -> List<Text> {
+fn printed_rows(command: Str, notice: Str = "") -> List<Text> {
   result = run_command(command)
-  expect result.exit_code == 0 and result.stderr == ""
+  expect result.exit_code == 0 and result.stderr == notice
   result.stdout.lines().map(line => line.words().list().join(" "))
 }
 
@@ -1657,14 +1675,24 @@ fn Model.expect_length_was_reported(self, row: Str) {
   expect @events.any(event => event.line() == "{end} {port} recovery")
 }
 
+// What a question says on standard error. The model has to hold only the port that `filter` names.
+fn Model.notice(self, filter: Str) -> Text {
+  if filter.strip_prefix("--port ") is some(name) and @events.is_empty() {
+    no_port(name)
+  } else {
+    ""
+  }
+}
+
 fn Model.expect_listings(self, filter: Str) {
-  expect printed_rows("events {filter}") == @events.map(event => event.line())
-  expect printed_rows("counts {filter}")[1..] == @count_rows()
-  break_rows = copy printed_rows("breaks {filter}")[1..]
+  notice = @notice(filter)
+  expect printed_rows("events {filter}", notice) == @events.map(event => event.line())
+  expect printed_rows("counts {filter}", notice)[1..] == @count_rows()
+  break_rows = copy printed_rows("breaks {filter}", notice)[1..]
   for row in break_rows { @expect_length_was_reported(row) }
   expect break_rows == @break_rows()
   for tick in 0..offsets.size {
-    rows = printed_rows("hour {moment(tick)} {filter}")
+    rows = printed_rows("hour {moment(tick)} {filter}", notice)
 
     // Whatever the model says, a port never has two breaks open at once.
     for port in ModelPort.all {
@@ -1693,8 +1721,8 @@ fn Model.expect_downtime(
   var command = "downtime --from {start} --until {end} {filter}"
   if ignore_under is some(limit) { command.add(" --ignore-under {limit}") }
   rows = @downtime_rows(start, end, ignore_under)
-  expect printed_rows(command)[1..] == rows.map(row => row.line)
-  expect printed_rows("{command} --below 50")[1..]
+  expect printed_rows(command, @notice(filter))[1..] == rows.map(row => row.line)
+  expect printed_rows("{command} --below 50", @notice(filter))[1..]
     == rows.filter(row => row.up < 50_000).map(row => row.line)
 
   whole_hours = [moment(0), moment(3), moment(7)]
