@@ -44,7 +44,9 @@ recovery that was reported with that very time, this one is refused with `this r
 recorded`, and the break stays open.
 
 ## Asking
-These only read, and can run beside the collector. All but `worse` take `--port NAME`.
+These only read, and can run beside the collector. All but `worse` take `--port NAME`. If the ledger has
+no event for that port, standard error gets `the ledger has no port named NAME`. The answer and the exit
+code are as usual, since a healthy port may never have reported.
 
     $ line-ledger breaks
     port   start                     end                       lasted  closed by

@@ -72,8 +72,19 @@ table Exit      | code: u8 {
 
 fn print(text: Str) { io.with_stdout(add => add(text)) }
 
-fn read_rack(folder: Path) -> Rack {
-  ledger.read(folder, _ => {})
+// Replays the ledger for a question about `port`. One that never reported may be healthy or
+// mistyped, so it gets a notice, and the question is still answered.
+fn read_about(folder: Path, port: Str?, visit: fn(Event)) -> Rack {
+  rack = ledger.read(folder, visit)
+  if port is some(name) and not rack.ports.has(name) {
+    Log.line("line-ledger: the ledger has no port named {system.unquoted_line(name)}")
+  }
+
+  rack
+}
+
+fn read_rack(folder: Path, port: Str?) -> Rack {
+  read_about(folder, port, _ => {})
 }
 
 // The events are printed as they're replayed, since there may be too many to hold.
@@ -82,7 +93,7 @@ fn print_events(folder: Path, port: Str?) {
   io.with_stdout(add => {
     // A replay can't be stopped from inside, so a failed write is held until it ends.
     var write_failure: io.Error? = none
-    _ = ledger.read(folder, event => {
+    _ = read_about(folder, port, event => {
       if write_failure is none and listings.is_chosen(event.port, port) {
         add("{listings.event_line(event)}\n") catch e { write_failure = e }
       }
@@ -94,7 +105,7 @@ fn print_events(folder: Path, port: Str?) {
 
 fn print_hour(folder: Path, hour: Hour, port: Str?) {
   var during = List<Event>()
-  rack = ledger.read(folder, event => {
+  rack = read_about(folder, port, event => {
     if hour.has(event.at) and listings.is_chosen(event.port, port) { during.push(event) }
   })
 
@@ -110,7 +121,7 @@ fn print_worsening(folder: Path, period: Period) {
 fn print_downtime(folder: Path, options: DowntimeOptions) {
   period = periods.Period.new(options.from.at, options.until?.at, Clock.now(), options.by)
   var downtime = Downtime.new(period, options.port, options.below, options.ignore_under else 0s)
-  rack = ledger.read(folder, event => downtime.add(event))
+  rack = read_about(folder, options.port, event => downtime.add(event))
   io.with_stdout(add => downtime.write_table(rack, add))
 }
 
@@ -122,8 +133,8 @@ fn run(folder: Path, command: Command) -> Exit {
   match command {
     :collect => if collector.collect(folder) > 0 { return :lines_refused }
     :events(filter) => print_events(folder, filter.port)
-    :counts(filter) => print(listings.counts_table(read_rack(folder), filter.port))
-    :breaks(filter) => print(listings.breaks_table(read_rack(folder), filter.port))
+    :counts(filter) => print(listings.counts_table(read_rack(folder, filter.port), filter.port))
+    :breaks(filter) => print(listings.breaks_table(read_rack(folder, filter.port), filter.port))
     :hour(hour, filter) => print_hour(folder, hour, filter.port)
     :worse(period) => print_worsening(folder, period)
     :downtime(options) => print_downtime(folder, options)
