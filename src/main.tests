@@ -187,6 +187,29 @@ test "a byte-order mark is dropped only from the first line, whose size it's in"
   })
 }
 
+test "an invisible character doesn't make a second port" with scenarios {
+  with_tool(() => {
+    result = collect([
+      "\u{feff}2024-03-05T09:00:00Z ttyS0 parity",
+      "2024-03-05T09:01:00Z ttyS0\u{200b} parity",
+      "2024-03-05T09:02:00Z tty\u{ad}S0 break",
+      "2024-03-05T09:03:00Z \u{feff}ttyS0 framing",
+      "1970-01-01T00:00:05Z ttyS0\u{3164} break",
+      "2024-03-05T09:05:00Z baie-é/ttyS0 overrun",
+    ])
+    expect result.exit_code == 1
+    expect result.stdout == lines([
+      "ready 0",
+      "ok 1",
+      "refused line 2: the port's name isn't printable text",
+      "refused line 3: the port's name isn't printable text",
+      "refused line 4: the port's name isn't printable text",
+      "refused line 5: the port's name isn't printable text",
+      "ok 2",
+    ])
+  })
+}
+
 test "a restart settles a break before it takes new reports" with scenarios {
   with_tool(() => {
     process = start_command("collect")

@@ -27,3 +27,36 @@ test "a line that was cut short is refused" {
     for size in 0..line.size { expect parse_report(line[..size]) fails _ }
   }
 }
+
+// Unicode's Default_Ignorable_Code_Point, as first and last code points.
+const ignorable_ranges: List<(u32, u32)> = [
+  (0xad, 0xad),
+  (0x34f, 0x34f),
+  (0x61c, 0x61c),
+  (0x115f, 0x1160),
+  (0x17b4, 0x17b5),
+  (0x180b, 0x180f),
+  (0x200b, 0x200f),
+  (0x202a, 0x202e),
+  (0x2060, 0x206f),
+  (0x3164, 0x3164),
+  (0xfe00, 0xfe0f),
+  (0xfeff, 0xfeff),
+  (0xffa0, 0xffa0),
+  (0xfff0, 0xfff8),
+  (0x1bca0, 0x1bca3),
+  (0x1d173, 0x1d17a),
+  (0xe0000, 0xe0fff),
+]
+
+test "a name can't have a default-ignorable character, but can have one that shows" {
+  for (first, last) in ignorable_ranges {
+    for code in first..=last {
+      invisible = Char.of(code) else panic("it's a character")
+      expect parse_report("2024-03-05T09:00:00Z tty{invisible}S0 parity") fails :bad_port
+    }
+  }
+
+  name: Str = each("baie-e\u{301}", "ttyЅ0", "端子台", "🔌")
+  expect parse_report("2024-03-05T09:00:00Z {name} parity").port == name
+}
