@@ -51,8 +51,7 @@ None.
 - An outage is still open if any of its breaks is, so a short break that touches an open one counts. If
   a restart closes the open one, the rest is judged alone, since unknown time is no part of an outage.
 - A blip inside a break that was closed at restart counts as up, and doesn't become unknown.
-- A port's name is any printable text without spaces, compared exactly. Blank lines get no answer,
-  unless they're too long.
+- A port's name is compared exactly. Blank lines get no answer, unless they're too long.
 - A byte-order mark at the start of the input is ignored. It counts toward its line's 4,096 bytes, as a
   carriage return does.
 - Only one collector can have a ledger open. If it can't save a report, or write the count of

@@ -25,6 +25,10 @@ your PATH.
 A line may have 4,096 bytes, not counting its final line feed. A longer one, even a blank one, gets one
 refusal when it or the input ends, and no part of it is recorded.
 
+A PORT is refused if it has a space, a control character, or a character that Unicode calls
+default-ignorable, such as U+200B. A port that an earlier build recorded with one stays in the ledger, and
+`--port` finds it.
+
 Each start first closes the breaks that were left open, with a `restart` event. To do only that, run
 `line-ledger collect < /dev/null`.
 
@@ -125,6 +129,8 @@ seconds and 100 MB of memory.
   that flaps needs times with fractions of a second.
 - A wrong date that's within the bounds above is believed, and no report can be taken back.
 - A collector whose clock is over a day slow refuses good breaks and recoveries.
+- Names that merely look alike, such as `ttyS0` and `ttySO`, or `é` as one character and as two, are
+  still different ports.
 - Repeated framing, parity and overrun reports each count.
 - A late recovery that was never recorded can't be told from a clock that was set back, and closes the
   open break. That includes one that was refused after a restart, and is then sent again.
@@ -207,7 +213,7 @@ The proofs cover one run, and stop at the calls to the log. These are only teste
   real program is run under simulated kills, power cuts, disk faults and races, and the built one is
   killed during a million reports.
 - That ledgers from earlier builds open with the same events. There are three samples, among them a
-  repeated recovery and misdated reports.
+  repeated recovery, misdated reports and a name with an invisible character.
 - That a question gets each event once, even if a collector starts while it's reading.
 - That damage is refused, and that a crash isn't taken for damage. A small log is cut at every length,
   and has each of its batches' bytes changed.

@@ -951,7 +951,7 @@ const log_with_oddities: List<Str> = [
   "3d37360a",
 ]
 
-test "a ledger that holds misdated reports opens as it was" with scenarios {
+test "a ledger that holds misdated reports and an invisible name opens as it was" with scenarios {
   with_tool(() => {
     write_log(from_hex(log_with_oddities.join("")))
     expect collect([]) == CommandResult { stdout: "ready 3\n" }
@@ -959,6 +959,11 @@ test "a ledger that holds misdated reports opens as it was" with scenarios {
       "1970-01-01T00:00:05.000Z a break",
       "2072-03-05T09:05:00.000Z a recovery",
     ])
+
+    // That port can still be asked about, and its open break was closed.
+    [drop, closing] = printed_rows("events --port a\u{200b}") else panic("it has two events")
+    expect drop == "2024-03-05T09:00:00.000Z a\u{200b} break"
+    expect closing.ends_with(" a\u{200b} restart")
   })
 }
 

@@ -1,5 +1,6 @@
 // The collector's input, which has one report on each line: `TIME PORT KIND`.
 import time
+import unicode
 import /src/ports/events { Event, Kind }
 
 pub table Problem | message: Str {
@@ -16,7 +17,11 @@ pub fn parse_report(line: [u8]) -> Event {
   [stamp, name, word] = line.words().list() else fail Problem.bad_shape
   at = time.parse(stamp) else fail Problem.bad_time
   port = name.utf8() else fail Problem.bad_port
-  if port.chars.any(c => c.is_space() or c.is_unsafe_to_print()) { fail Problem.bad_port }
+  if port.chars.any(
+    c => c.is_space() or c.is_unsafe_to_print() or unicode.is_default_ignorable(c)
+  ) {
+    fail Problem.bad_port
+  }
 
   // No kind's word begins with another's, so a line that was cut short is always refused.
   kind = Kind.all.first_where(known => known.word.bytes == word) else fail Problem.bad_kind
