@@ -788,6 +788,15 @@ test "a log whose only batch is garbled needs a backup" with scenarios {
   })
 }
 
+test "a ledger that has lost its log and its count is damaged, and gets no new file"
+    with scenarios {
+  with_tool(() => {
+    _ = record_five_batches()
+    for name in ["events.0", "batches.count"] { remove_file("data/{name}") }
+    expect_refused_as_damaged()
+  })
+}
+
 type LogShape =
   | in_first_file
   | in_second_file  // as it is after a start that found a torn write
