@@ -802,7 +802,7 @@ type LogShape =
   | in_second_file  // as it is after a start that found a torn write
   | unlawful        // Its checksums are right, but its second batch closes no break.
 
-type Harm = cut | changed_byte | zeroed_end
+type Harm = cut | changed_byte | zeroed_end | removed
 data Damage { harm: Harm, is_to_second_file: Bool, place: u8 }
 type Damages = List<Damage> where it.size <= 2
 
@@ -825,24 +825,32 @@ fn record_log(shape: LogShape) {
 fn Damage.apply(self) {
   path = if @is_to_second_file { "data/events.1" } else { "data/events.0" }
   var contents = read_file_bytes(path) else return
+  if @harm is :removed { return remove_file(path) }
+
   last = contents.find_last_where(byte => byte != 0) else return
   at = last * @place / 255
   match @harm {
     :cut => contents.truncate(at)
     :changed_byte => contents[at] ^= 1
     :zeroed_end => for edit byte in contents[at..] { byte = 0 }
+    :removed => {}
   }
 
   write_file(path, contents)
 }
 
-// Returns the remedy that every command refuses the ledger with, or none if they all open it.
+// Returns the remedy that every command refuses the ledger with, or none if the collector starts.
 fn advised_remedy() -> Str? {
   before = ledger_files()
   results = every_command.map(command => run_command(command))
   if results.all(result => result.exit_code == 0) { return none }
 
   complaint = results[0].stderr
+  if complaint.contains("there's no ledger") {
+    expect results.last()?.stdout == "ready 0\n"
+    return none
+  }
+
   for result in results { expect result.exit_code == 3 and result.stderr == complaint }
   expect ledger_files() == before
   expect complaint.contains("damaged")
@@ -855,14 +863,53 @@ fn advised_remedy() -> Str? {
 test "any damage gets one remedy, which is to remove the count just if that cures it" (
   shape: LogShape,
   damages: Damages,
+  has_count: Bool,
 ) with scenarios {
   with_tool(() => {
     record_log(shape)
     for damage in damages { damage.apply() }
+    if not has_count { remove_file("data/batches.count") }
     remedy = advised_remedy() else return
+    if not has_count or damages.any(damage => damage.harm is :removed) {
+      expect remedy == restore_backup
+      return
+    }
 
     remove_file("data/batches.count")
     expect advised_remedy() == if remedy == remove_count { none } else { restore_backup }
+  })
+}
+
+test "without a count, one file of the log opens just if it holds the log, undamaged"
+    with scenarios {
+  with_tool(() => {
+    shape = each(LogShape.all)
+    record_log(shape)
+    remove_file("data/batches.count")
+    is_second_kept = each(true, false)
+    remove_file(if is_second_kept { "data/events.0" } else { "data/events.1" })
+    is_changed = each(true, false)
+    if is_changed {
+      Damage { harm: :changed_byte, is_to_second_file: is_second_kept, place: 128 }.apply()
+    }
+
+    if is_changed or shape is :unlawful or is_second_kept != (shape is :in_second_file) {
+      expect advised_remedy() == restore_backup
+    } else {
+      expect_output("events", five_reports)
+      expect collect([]).stdout == "ready 5\n"
+      expect_output("events", five_reports)
+    }
+  })
+}
+
+test "a first start that made only one of the log's files goes on at the next" with scenarios {
+  with_tool(() => {
+    write_file(each("data/events.0", "data/events.1"), [])
+    expect run_command("counts")
+      == CommandResult { exit_code: 3, stderr: "line-ledger: there's no ledger in data\n" }
+    expect collect(five_reports).exit_code == 0
+    expect_output("events", five_reports)
   })
 }
 
