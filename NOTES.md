@@ -1,7 +1,10 @@
 # Notes
 
 ## Open questions
-None.
+- Should a ledger be refused if it has lost batches.count and only the log's spare file? That can be
+  events.0, since a crash can move the log to events.1. Earlier builds' collectors opened it with all its
+  events, so by rule 8 it still opens, and the questions now answer too. With batches.count present it's
+  refused as before, and the remedy is a backup, since what it lost isn't its end.
 
 ## Rules that must always hold
 1. Every break is closed exactly once: by its recovery, or at restart, before any new event is taken.
@@ -13,8 +16,8 @@ None.
    was answered with `ok` is one of them.
 7. A recovery that's already recorded never closes a break that began after its time. A break that an
    earlier build closed that way stays closed.
-8. A ledger that an earlier build could open still opens, with the same events in the same order. So a
-   new refusal applies to reports as they arrive, and never to replay.
+8. A ledger that an earlier build could open still opens, with the same events in the same order, and
+   `--port` finds each of its ports. So a new refusal applies to reports as they arrive, and never to replay.
 9. `breaks` gives a length only where both the drop and the recovery were reported.
 10. Wherever a period is cut in two, a port's `down`, `unknown` and error counts in the parts add up
     exactly to those of the whole.
@@ -26,6 +29,7 @@ None.
 16. No new break is dated before 2001, and no new break or recovery more than 24 hours after the
     collector's clock, unless that clock is itself before 2001.
 17. A refusal that says to remove batches.count is always cured by that.
+18. A ledger that's refused as damaged is left exactly as it was, and gets no new file.
 
 ## Other rules
 - A break that's closed at restart ends at the time of the restart, by the collector's clock. A
@@ -59,8 +63,8 @@ None.
 - A question that's asked beside a collector may show reports that are about to be answered. If the
   collector starts meanwhile, the question goes on. It gives up, with exit code 3, at the tenth start
   that interrupts it.
-- A damaged ledger is refused and left as it is. That includes one that has lost its end, within the
-  limits that README.md gives. A write that a crash tore was never answered, and is dropped at the next
-  start.
+- A write that a crash tore was never answered, and is dropped at the next start.
+- If a crash cuts the first start short, the next one goes on. Until then, the questions may say that
+  there's no ledger.
 - A batch that can't be read or breaks a rule is damage, and needs a backup, even if its checksum is right.
 - Nothing is ever removed from the ledger.

@@ -150,6 +150,10 @@ short is refused too. Each refusal gives its one remedy, on standard error:
 - For any other damage, `restore a backup`. That includes a changed byte, even in the last batch, and a
   missing file of the log.
 
+The log is in events.0 or events.1, and the other of the two is a spare. If the one with the log is missing,
+the ledger is damaged, even without batches.count. A missing spare is damage too, unless batches.count is
+also missing, and then the collector makes a new one. A folder that has lost all three files has no ledger.
+
 The loss of the log's end goes unnoticed in two cases:
 - batches.count is missing, damaged or just as old as the log, as when a whole backup is restored. A
   ledger from before that file existed gets one at the collector's next start.
@@ -217,8 +221,9 @@ The proofs cover one run, and stop at the calls to the log. These are only teste
 - That a question gets each event once, even if a collector starts while it's reading.
 - That damage is refused, and that a crash isn't taken for damage. A small log is cut at every length,
   and has each of its batches' bytes changed.
-- That every command gives the same remedy for damage, and that removing batches.count cures just the
-  ledgers that it's advised for.
+- That every command gives the same remedy for damage, and that removing batches.count cures all the
+  ledgers that it's advised for. That a refusal changes no file and makes none, whichever are
+  missing.
 - Splitting the input into lines, turning a line into a report, the reason and line number in a
   refusal, and the exit codes. That each line is handled just once, that none is skipped unless it's
   blank, and that no answer waits for a later line. The memory that a long line takes was measured by

@@ -4,6 +4,7 @@ stet 55 sha384:26ddffcae810c9e652173bd82c143449b901fbec22662ef3d37be99e9c436ea6b
 limits src/main.stet
   may edit $--data, data
   only src/ledger/ may use files except files.read
+  only src/ledger/lone_file may use Disk.implement
 
 // What a port's events mean.
 folder src/ports trusted

@@ -913,6 +913,26 @@ test "a first start that made only one of the log's files goes on at the next" w
   })
 }
 
+test "a question isn't misled by a collector that replaces a missing file" with scenarios {
+  with_tool(() => {
+    record_log(:in_first_file)
+    Damage { harm: :cut, is_to_second_file: false, place: 200 }.apply()
+    for name in ["events.1", "batches.count"] { remove_file("data/{name}") }
+    if each(true, false) {
+      check_concurrent("counts", "collect", reads: ["counts"])
+    } else {
+      check_concurrent("collect", "counts", reads: ["counts"])
+    }
+  })
+}
+
+test "two first starts at once aren't taken for damage" with scenarios {
+  with_tool(() => {
+    if each(true, false) { write_file("data/events.0", []) }
+    check_concurrent("collect", "collect", reads: ["counts"], busy: ["busy"])
+  })
+}
+
 test "a log that has lost its end needs a backup if the rest can't be replayed" with scenarios {
   with_tool(() => {
     record_log(:unlawful)

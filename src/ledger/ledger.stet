@@ -14,6 +14,7 @@ import /src/ports/histories {
 }
 import /src/ports/rack { Rack }
 import ./batch_count
+import ./lone_file
 
 // Only `sync` adds to the log, and nothing replaces it with a checkpoint.
 claim never uses wal.BlockingLog.append except [Ledger.sync]
@@ -232,11 +233,18 @@ fn try_read_batches(folder: Path, replay: fn([u8]) -> Bool) {
     replay(batch)
   }) catch e {
     if e.cause is :damaged { fail damaged_log() }
-    if e.cause is :missing and confirmed > 0 {
-      fail damaged("the ledger is damaged: events.0 or events.1 is missing", :backup)
+    if e.cause is not :missing { fail e }
+    if confirmed > 0 { fail missing_file() }
+
+    // A first start may have been cut short, or the file that's left may hold the whole log.
+    batches = lone_file.batches(folder, log_name) catch error.Error { cause: :damaged, .. } {
+      fail missing_file()
     }
 
-    fail e
+    if batches.is_empty() { fail e }
+    for batch in batches {
+      if not replay(batch) { fail damaged_log() }
+    }
   }
 
   // All that's left has been replayed, so nothing but the count stands in the way.
@@ -252,6 +260,10 @@ table Remedy | advice: error.Sentence {
 
 fn damaged(reason: error.Sentence, remedy: Remedy) -> error.Error {
   error.new_with_cause(500, "{reason}. {remedy.advice}", :damaged)
+}
+
+fn missing_file() -> error.Error {
+  damaged("the ledger is damaged: events.0 or events.1 is missing", :backup)
 }
 
 // This replaces the log's own errors for damage, which give no remedy, or one for other programs.
