@@ -148,11 +148,12 @@ short is refused too. Each refusal gives its one remedy, on standard error:
 - If the log has only lost its end, keep a copy of the folder, and `remove batches.count`. The ledger then
   opens with what's left.
 - For any other damage, `restore a backup`. That includes a changed byte, even in the last batch, and a
-  missing file of the log.
+  missing file of the log. Only after a crash can a changed last batch pass for a lost end.
 
 The log is in events.0 or events.1, and the other of the two is a spare. If the one with the log is missing,
 the ledger is damaged, even without batches.count. A missing spare is damage too, unless batches.count is
-also missing, and then the collector makes a new one. A folder that has lost all three files has no ledger.
+missing, damaged or 0, and then the collector makes a new spare. A folder that has lost all three files has
+no ledger.
 
 The loss of the log's end goes unnoticed in two cases:
 - batches.count is missing, damaged or just as old as the log, as when a whole backup is restored. A

@@ -186,7 +186,7 @@ pub fn read(folder: Path, visit: fn(Event)) -> Rack {
 pub fn check_complete(folder: Path) {
   if looks_complete(folder) { return }
 
-  // The remedy depends on whether what's left can be replayed.
+  // Whether what's left can be replayed decides the remedy, and whether to make a missing file.
   _ = read(folder, _ => {}) catch error.Error { cause: :missing, .. } { return }
 }
 
