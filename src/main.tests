@@ -1,5 +1,4 @@
 // These tests run the real main on a simulated machine.
-import bytes
 import codec
 import sim
 import time
@@ -8,49 +7,9 @@ import server/scenarios {
   CommandResult, HostProcess, becomes_true, check_concurrent, power_loss, read_file_bytes,
   move_clock, remove_file, write_file, run_command, set_disk_fault, start_command, wait, main_host,
 }
-import server/wal
-import ./ports/events { Event, Kind }
-
-fn with_tool(scene: fn()) { scenarios.run(main, autostart: false, scene) }
-
-fn lines(texts: [Str]) -> Text { texts.map(text => "{text}\n").join("") }
-
-fn collect(reports: [Str]) -> CommandResult { run_command("collect", input: lines(reports)) }
-
-// Sends text to a collector that's running, and waits until its output ends with `answer`.
-fn send(process: HostProcess, text: Str, answer: Str) {
-  process.type_text(text)
-  expect becomes_true(5s, () => process.stdout().ends_with("{answer}\n"))
-}
-
-fn set_clock(now: Str) {
-  move_clock((time.parse(now) else panic("it's a time")) - Clock.now())
-}
-
-// Saves a log of these reports, a batch for each, without asking whether they'd be accepted today.
-fn save_unchecked(reports: [Str]) {
-  main_host().run_function(() => {
-    var log = wal.open_blocking("data", "events", _ => true)
-    for report in reports {
-      [stamp, port, word] = report.words().list() else panic("a report has three words")
-      at = time.parse(stamp) else panic("it's a time")
-      kind = Kind.all.first_where(known => known.word == word) else panic("it's a kind")
-      batch: List<Event> = [Event { at, port, kind }]
-      log.append(bytes.encode(batch))
-    }
-
-    wal.ended(log)
-  })
-}
-
-type Stop = end_of_input | kill | power_cut
-
-fn stop_collector(process: HostProcess, stop: Stop) {
-  match stop {
-    :end_of_input => process.close_input()
-    :kill => process.signal(:kill)
-    :power_cut => power_loss()
-  }
+import ./end_to_end/helpers {
+  Stop, before_2001, collect, expect_output, lines, no_port, over_a_day_ahead, printed_rows,
+  recorded_lines, save_unchecked, send, set_clock, stop_collector, with_tool, write_log,
 }
 
 test "each line is answered, and a refused one doesn't stop the rest" with scenarios {
@@ -266,10 +225,6 @@ const morning: List<Str> = [
   "2027-01-07T09:59:00.000Z ttyS0 recovery",
 ]
 
-fn expect_output(command: Str, expected: [Str], notice: Str = "") {
-  expect run_command(command) == CommandResult { stdout: lines(expected), stderr: notice }
-}
-
 test "events are listed as they were recorded, for all ports or one" with scenarios {
   with_tool(() => {
     expect collect(morning).exit_code == 0
@@ -405,9 +360,6 @@ test "a restart before a break's start doesn't end the break before it began" wi
   })
 }
 
-const before_2001 = "the time is before 2001"
-const over_a_day_ahead = "the time is over a day ahead"
-
 test "a misdated break or recovery is refused, and doesn't spoil downtime" with scenarios {
   with_tool(() => {
     result = collect([
@@ -503,12 +455,6 @@ const storm: List<Str> = [
   "2027-01-07T08:00:06.000Z b overrun",
   "2027-01-07T08:00:07.000Z c break",
 ]
-
-fn recorded_lines() -> List<Text> {
-  result = run_command("events")
-  expect result.exit_code == 0
-  result.stdout.lines().map(line => "{line}")
-}
 
 fn without_restarts(events: [Text]) -> List<Text> {
   events.filter(line => not line.ends_with(" restart"))
@@ -954,11 +900,6 @@ const saved_count = "020000000000000014d80727"
 
 fn from_hex(digits: Str) -> List<u8> { codec.from_hex(digits) else panic("a sample is in hex") }
 
-fn write_log(log: [u8]) {
-  write_file("data/events.0", log)
-  write_file("data/events.1", "\n{"-".repeat(62)}\n")
-}
-
 test "a ledger that an earlier build saved can be read, and its count still holds" with scenarios {
   with_tool(() => {
     log = from_hex(saved_log.join(""))
@@ -1216,8 +1157,6 @@ test "downtime has a row for every port, with the most time lost first" with sce
     ])
   })
 }
-
-fn no_port(name: Str) -> Text { "line-ledger: the ledger has no port named {name}\n" }
 
 test "a mistyped port doesn't look as if it met its target" with scenarios {
   with_tool(() => {
@@ -1762,13 +1701,6 @@ fn Model.downtime_rows(
     .filter(port => not @only(port).events.is_empty())
     .map(port => @downtime(port, start, end, ignore_under))
     .sorted_by(row => (-row.lost, -row.errors, row.line[..]))
-}
-
-// Returns the lines that a command prints, without their padding.
-fn printed_rows(command: Str, notice: Str = "") -> List<Text> {
-  result = run_command(command)
-  expect result.exit_code == 0 and result.stderr == notice
-  result.stdout.lines().map(line => line.words().list().join(" "))
 }
 
 // Whatever the model says, a length is only given from a reported drop to a reported recovery.
