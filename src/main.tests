@@ -6,8 +6,9 @@ import server/scenarios {
   move_clock, remove_file, write_file, run_command, set_disk_fault, start_command, wait, main_host,
 }
 import ./end_to_end/helpers {
-  Stop, before_2001, collect, expect_output, lines, no_port, over_a_day_ahead, printed_rows,
-  recorded_lines, save_unchecked, send, set_clock, stop_collector, with_tool, write_log,
+  Stop, every_command, every_question, before_2001, collect, expect_output, lines, no_port,
+  over_a_day_ahead, printed_rows, recorded_lines, save_unchecked, send, set_clock, stop_collector,
+  with_tool, write_log,
 }
 
 test "each line is answered, and a refused one doesn't stop the rest" with scenarios {
@@ -591,14 +592,7 @@ test "a question beside a collector is answered, with all of a batch or none" wi
 
     set_clock("2027-01-07T10:00:00Z")
     input = lines(storm[3..])
-    question: Str = each(
-      "events",
-      "counts",
-      "breaks",
-      "hour 2027-01-07T08",
-      "worse --until 2027-01-07T09:00:00Z",
-      "downtime --from 2027-01-07 --until 2027-01-07T09:00:00Z",
-    )
+    question = each(every_question)
     if each(true, false) {
       check_concurrent("collect", question, reads: ["events"], first_input: input)
     } else {
@@ -646,16 +640,6 @@ fn ledger_files() -> List<List<u8>?> {
   names: List<Str> = ["events.0", "events.1", "events.torn", "batches.count"]
   names.map(name => read_file_bytes("data/{name}"))
 }
-
-const every_command: List<Str> = [
-  "events",
-  "counts",
-  "breaks",
-  "hour 2027-01-07T08",
-  "worse",
-  "downtime --from 2020-01-01",
-  "collect",
-]
 
 fn expect_refused_as_damaged() {
   before = ledger_files()

@@ -78,3 +78,14 @@ pub fn write_log(log: [u8]) {
   write_file("data/events.0", log)
   write_file("data/events.1", "\n{"-".repeat(62)}\n")
 }
+
+pub const every_question: List<Str> = [
+  "events",
+  "counts",
+  "breaks",
+  "hour 2027-01-07T08",
+  "worse --until 2027-01-07T09:00:00Z",
+  "downtime --from 2027-01-07 --until 2027-01-07T09:00:00Z",
+]
+
+pub const every_command: List<Str> = every_question + ["collect"]
