@@ -1,7 +1,6 @@
 // The collector under kills, power cuts and disk faults, and beside other commands.
 import server/scenarios {
-  CommandResult, check_concurrent, power_loss, run_command, set_disk_fault, start_command, wait,
-  write_file,
+  CommandResult, check_concurrent, power_loss, set_disk_fault, start_command, wait, write_file,
 }
 import ./helpers {
   Stop, collect, every_question, lines, recorded_lines, send, set_clock, stop_collector, with_tool,

@@ -1,13 +1,9 @@
-// These tests run the real main on a simulated machine.
+// How the collector splits its input into lines, and which reports it accepts.
 import sim
-import server/scenarios {
-  CommandResult, HostProcess, becomes_true, check_concurrent, power_loss, read_file_bytes,
-  move_clock, remove_file, write_file, run_command, set_disk_fault, start_command, wait, main_host,
-}
-import ./end_to_end/helpers {
-  Stop, every_command, every_question, before_2001, collect, expect_output, lines, no_port,
-  over_a_day_ahead, printed_rows, recorded_lines, save_unchecked, send, set_clock, stop_collector,
-  with_tool, write_log,
+import server/scenarios { run_command, start_command, wait }
+import ./helpers {
+  before_2001, collect, expect_output, lines, over_a_day_ahead, recorded_lines, send, set_clock,
+  with_tool,
 }
 
 test "each line is answered, and a refused one doesn't stop the rest" with scenarios {
