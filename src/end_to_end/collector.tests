@@ -3,7 +3,7 @@ import sim
 import server/scenarios { run_command, start_command, wait }
 import ./helpers {
   before_2001, collect, expect_output, lines, over_a_day_ahead, recorded_lines, send, set_clock,
-  with_tool,
+  stop_collector, with_tool,
 }
 
 test "each line is answered, and a refused one doesn't stop the rest" with scenarios {
@@ -31,8 +31,7 @@ test "a report is answered while the next is still arriving" with scenarios {
     process = start_command("collect")
     send(process, "2027-01-07T14:00:00Z ttyS0 parity\n\n2027-01-07T14:", "ok 1")
     send(process, "00:01Z ttyS0 parity\n2027-01-07T14:00:02Z ttyS0 parity", "ok 2")
-    process.close_input()
-    expect process.wait_for_exit(5s) == 0
+    expect stop_collector(process, :end_of_input) == 0
     expect process.stdout() == lines(["ready 0", "ok 1", "ok 2", "ok 3"])
   })
 }
@@ -121,9 +120,8 @@ test "each line is answered by its size as soon as it ends, however it arrives" 
       expect process.stdout() == answers_to(sent[..ended])
     }
 
-    process.close_input()
     answers = answers_to(sent)
-    expect process.wait_for_exit(5s) == if answers.contains("refused") { 1 } else { 0 }
+    expect stop_collector(process, :end_of_input) == if answers.contains("refused") { 1 } else { 0 }
     expect process.stdout() == answers
     expect recorded_lines().size == answers.count("ok ")
   })
@@ -296,8 +294,7 @@ test "a date is judged to the microsecond, by the clock as its line arrives" wit
       "{limit} a recovery",
     ]
     process.type_text(reports.join("\n") + "\n")
-    process.close_input()
-    expect process.wait_for_exit(5s) == 1
+    expect stop_collector(process, :end_of_input) == 1
     expect process.stdout() == lines([
       "ready 0",
       "refused line 1: {over_a_day_ahead}",

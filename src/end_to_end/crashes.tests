@@ -41,8 +41,7 @@ test "a restart settles a break before it takes new reports" with scenarios {
   with_tool(() => {
     process = start_command("collect")
     send(process, "2027-01-07T14:00:00Z ttyS0 break\n", "ok 1")
-    process.signal(:kill)
-    expect process.wait_for_exit(5s) == 137
+    expect stop_collector(process, :kill) == 137
 
     result = collect([
       "2027-01-07T14:00:00Z ttyS0 break",
@@ -117,8 +116,7 @@ test "whatever fails in recovery, twice over, each open break is closed once" wi
   with_tool(() => {
     process = start_command("collect")
     send(process, lines(storm[..3]), "ok 3")
-    if each(true, false) { power_loss() } else { process.signal(:kill) }
-    expect process.wait_for_exit(5s) == 137
+    expect stop_collector(process, each(Stop.power_cut, :kill)) == 137
 
     simulate(() => {
       for _ in 0..2 { _ = collect([]) }
@@ -158,8 +156,7 @@ test "a collector that can't save a restart's closings takes no reports" with sc
   with_tool(() => {
     process = start_command("collect")
     send(process, lines(storm[..3]), "ok 3")
-    if each(true, false) { power_loss() } else { process.signal(:kill) }
-    expect process.wait_for_exit(5s) == 137
+    expect stop_collector(process, each(Stop.power_cut, :kill)) == 137
 
     set_disk_fault(each(:full, :error))
     result = collect(storm[3..])
@@ -202,8 +199,7 @@ test "a question beside a collector is answered, with all of a batch or none" wi
   with_tool(() => {
     earlier = start_command("collect")
     send(earlier, lines([storm[2]]), "ok 1")
-    stop_collector(earlier, each(Stop.all))
-    expect earlier.wait_for_exit(5s) is not none
+    expect stop_collector(earlier, each(Stop.all)) is not none
 
     set_clock("2027-01-07T10:00:00Z")
     input = lines(storm[3..])

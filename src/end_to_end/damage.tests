@@ -4,7 +4,7 @@ import server/scenarios {
   write_file,
 }
 import ./helpers {
-  collect, every_command, expect_output, save_unchecked, send, with_tool, write_log,
+  collect, every_command, expect_output, save_unchecked, send, stop_collector, with_tool, write_log,
 }
 
 const five_reports: List<Str> = [
@@ -19,8 +19,7 @@ const five_reports: List<Str> = [
 fn record_five_batches() -> List<u8> {
   process = start_command("collect")
   for index, line in five_reports { send(process, "{line}\n", "ok {index + 1}") }
-  process.signal(:kill)
-  expect process.wait_for_exit(5s) == 137
+  expect stop_collector(process, :kill) == 137
   read_file_bytes("data/events.0") else panic("the log is in its first file")
 }
 
@@ -110,8 +109,7 @@ test "damage to an earlier event is reported, and nothing is built on it" with s
     process = start_command("collect")
     send(process, "2027-01-07T08:00:00Z first-port parity\n", "ok 1")
     send(process, "2027-01-07T08:00:01Z ttyS0 parity\n", "ok 2")
-    process.close_input()
-    expect process.wait_for_exit(5s) == 0
+    expect stop_collector(process, :end_of_input) == 0
 
     saved = read_file_bytes("data/events.0") else panic("the log is in its first file")
     expect saved.contains("first-port")

@@ -28,12 +28,15 @@ pub fn send(process: HostProcess, text: Str, answer: Str) {
 
 pub type Stop = end_of_input | kill | power_cut
 
-pub fn stop_collector(process: HostProcess, stop: Stop) {
+// Returns the exit code, or none if the collector is still running.
+pub fn stop_collector(process: HostProcess, stop: Stop) -> Int? {
   match stop {
     :end_of_input => process.close_input()
     :kill => process.signal(:kill)
     :power_cut => power_loss()
   }
+
+  process.wait_for_exit(5s)
 }
 
 pub const before_2001 = "the time is before 2001"

@@ -120,7 +120,6 @@ fn Model.run_collector(edit self, started: Moment, reports: [ModelEvent], stop: 
   }
 
   send(process, input, expected.trim())
-  stop_collector(process, stop)
   exit_code = if stop is not :end_of_input {
     137
   } else if expected.contains("refused") {
@@ -129,7 +128,7 @@ fn Model.run_collector(edit self, started: Moment, reports: [ModelEvent], stop: 
     0
   }
 
-  expect process.wait_for_exit(5s) == exit_code
+  expect stop_collector(process, stop) == exit_code
   expect process.stdout() == expected
 }
 
