@@ -73,18 +73,9 @@ fn ledger_files() -> List<List<u8>?> {
 const restore_backup = "restore a backup"
 const remove_count = "remove batches.count"
 
-fn expect_refused_as_damaged() {
-  before = ledger_files()
-  for command in every_command {
-    result = run_command(command)
-    expect result.exit_code == 3 and result.stdout == "" and result.stderr.contains("damaged")
-  }
-
-  expect ledger_files() == before
-}
-
-// Returns the remedy that every command refuses the ledger with, or none if the collector starts.
-fn advised_remedy() -> Str? {
+// Returns the remedy that every command refuses the ledger with, and expects that to change no
+// file. Returns none if the collector starts.
+fn advised_remedy(shape: LogShape = :in_first_file) -> Str? {
   before = ledger_files()
   results = every_command.map(command => run_command(command))
   if results.all(result => result.exit_code == 0) { return none }
@@ -95,7 +86,13 @@ fn advised_remedy() -> Str? {
     return none
   }
 
-  for result in results { expect result.exit_code == 3 and result.stderr == complaint }
+  for index, result in results {
+    expect result.exit_code == 3 and result.stderr == complaint
+
+    // Only replay finds an unlawful batch, and by then `events` has printed the ones before it.
+    expect result.stdout == "" or (shape is :unlawful and every_command[index] == "events")
+  }
+
   expect ledger_files() == before
   expect complaint.contains("damaged")
   expect complaint.contains(restore_backup) != complaint.contains(remove_count)
@@ -131,7 +128,7 @@ test "a ledger that has lost answered reports is refused, and left as it is" wit
       else => for name in ["events.0", "events.1"] { remove_file("data/{name}") }
     }
 
-    expect_refused_as_damaged()
+    expect advised_remedy() is not none
   })
 }
 
@@ -139,7 +136,7 @@ test "a missing file of the log is named, and isn't taken for lost batches" with
   with_tool(() => {
     _ = record_five_batches()
     remove_file(each("data/events.0", "data/events.1"))
-    expect_refused_as_damaged()
+    expect advised_remedy() == restore_backup
     expect run_command(each("counts", "collect")).stderr
       == "line-ledger: the ledger is damaged: events.0 or events.1 is missing. "
         + "To go on, restore a backup\n"
@@ -169,17 +166,14 @@ test "a last batch that was changed needs a backup, with or without the count" w
     write_file("data/events.0", saved.replace("ttyS1", "ttyS9"))
     if each(true, false) { remove_file("data/batches.count") }
 
-    expect_refused_as_damaged()
-    complaint = run_command(each("events", "collect")).stderr
-    expect complaint.contains(restore_backup) and not complaint.contains(remove_count)
+    expect advised_remedy() == restore_backup
   })
 }
 
 test "a log whose only batch is garbled needs a backup" with scenarios {
   with_tool(() => {
     write_log("\n2184213496 1 \n\n3325427777 15 xxP;xBBixxxxxxxxxxxEttyS0\n\n4184369204 =56\n")
-    expect_refused_as_damaged()
-    expect run_command(each("events", "collect")).stderr.contains(restore_backup)
+    expect advised_remedy() == restore_backup
   })
 }
 
@@ -188,7 +182,7 @@ test "a ledger that has lost its log and its count is damaged, and gets no new f
   with_tool(() => {
     _ = record_five_batches()
     for name in ["events.0", "batches.count"] { remove_file("data/{name}") }
-    expect_refused_as_damaged()
+    expect advised_remedy() == restore_backup
   })
 }
 
@@ -196,7 +190,7 @@ test "a log that has lost its end needs a backup if the rest can't be replayed" 
   with_tool(() => {
     record_log(:unlawful)
     Damage { harm: :cut, is_to_second_file: false, place: 170 }.apply()
-    expect advised_remedy() == restore_backup
+    expect advised_remedy(:unlawful) == restore_backup
   })
 }
 
@@ -209,14 +203,14 @@ test "any damage gets one remedy, which is to remove the count just if that cure
     record_log(shape)
     for damage in damages { damage.apply() }
     if not has_count { remove_file("data/batches.count") }
-    remedy = advised_remedy() else return
+    remedy = advised_remedy(shape) else return
     if not has_count or damages.any(damage => damage.harm is :removed) {
       expect remedy == restore_backup
       return
     }
 
     remove_file("data/batches.count")
-    expect advised_remedy() == if remedy == remove_count { none } else { restore_backup }
+    expect advised_remedy(shape) == if remedy == remove_count { none } else { restore_backup }
   })
 }
 
@@ -234,7 +228,7 @@ test "without a count, one file of the log opens just if it holds the log, undam
     }
 
     if is_changed or shape is :unlawful or is_second_kept != (shape is :in_second_file) {
-      expect advised_remedy() == restore_backup
+      expect advised_remedy(shape) == restore_backup
     } else {
       expect_output("events", five_reports)
       expect collect([]).stdout == "ready 5\n"
