@@ -1,8 +1,8 @@
 // The questions `events`, `counts`, `breaks`, `hour` and `worse`, and what all questions share.
 import server/scenarios { CommandResult, run_command }
 import ./helpers {
-  collect, every_command, expect_output, no_port, printed_rows, recorded_lines, save_unchecked,
-  set_clock, with_tool,
+  collect, every_command, every_question, expect_output, lines, no_port, printed_rows,
+  recorded_lines, save_unchecked, set_clock, with_tool,
 }
 
 const morning: List<Str> = [
@@ -211,7 +211,87 @@ test "every question that takes --port says so, just if the ledger lacks it" wit
 
 test "a question about a ledger that isn't there is an error" with scenarios {
   with_tool(() => {
-    expect run_command("{each("counts", "downtime --from 2020-01-01")} --data typo")
+    question = each(every_question)
+    expect run_command(each("{question} --data typo", "--data typo {question}"))
       == CommandResult { exit_code: 3, stderr: "line-ledger: there's no ledger in typo\n" }
+  })
+}
+
+test "the questions agree on reports that are spelled in many ways" with scenarios {
+  with_tool(() => {
+    result = collect([
+      "2024-05-06T07:10:00Z ends break",
+      "2024-05-06T08:00:00Z\tends  recovery\r",
+      "2024-05-06T08:20:00+01 spans break",
+      "2024-05-06T10:30:00+0100 spans recovery",
+      "2024-05-06T08:59:59.999999Z 端子 parity",
+      "2024-05-06T08:15:00Z 端子 framing",
+      "2024-05-06T09:00:00Z 端子 overrun",
+      "2024-05-06T08:15:00Z stays break",
+      "",
+      "2024-05-06T08:16:00Z stays restart",
+      "2024-05-06T08:17:00 stays parity",
+      "2024-05-06T08:18:00Z stays",
+      "2024-05-06T07:00:00Z ends parity",
+    ])
+    expect result.exit_code == 1
+    expect result.stdout == lines([
+      "ready 0",
+      "ok 1",
+      "ok 2",
+      "ok 3",
+      "ok 4",
+      "ok 5",
+      "ok 6",
+      "ok 7",
+      "ok 8",
+      "refused line 10: expected break, recovery, framing, parity or overrun",
+      "refused line 11: expected a time such as 2027-01-07T14:05:00.250Z",
+      "refused line 12: expected TIME PORT KIND",
+      "ok 9",
+    ])
+
+    expect_output("counts", [
+      "port   breaks  framing  parity  overruns  down since",
+      "ends        1        0       1         0  -",
+      "spans       1        0       0         0  -",
+      "stays       1        0       0         0  2024-05-06T08:15:00.000Z",
+      "端子        0        1       1         1  -",
+    ])
+    expect_output("hour 2024-05-06T08", [
+      "2024-05-06T08:00:00.000Z ends down since 2024-05-06T07:10:00.000Z",
+      "2024-05-06T08:00:00.000Z spans down since 2024-05-06T07:20:00.000Z",
+      "2024-05-06T08:00:00.000Z ends recovery",
+      "2024-05-06T08:15:00.000Z 端子 framing",
+      "2024-05-06T08:15:00.000Z stays break",
+      "2024-05-06T08:59:59.999999Z 端子 parity",
+    ])
+    expect_output("hour 2024-05-06T14:15:00+05:30 --port spans", [
+      "2024-05-06T08:45:00.000Z spans down since 2024-05-06T07:20:00.000Z",
+      "2024-05-06T09:30:00.000Z spans recovery",
+    ])
+    expect_output("worse --window 1h --until +002024-05-06T09:00:00Z", [
+      "port   before  latest  rise",
+      "端子        0       2    +2",
+      "stays       0       1    +1",
+    ])
+    expect_output(
+      "downtime --from 2024-05-06T08:00:00+0100 --until 2024-05-06T09:00:00Z --by hour",
+      [
+        "from                      port         up    down  unknown  longest  breaks  framing  parity  overruns",
+        "2024-05-06T07:00:00.000Z  ends    16.666%   50m0s       0s    50m0s       1        0       1         0",
+        "2024-05-06T07:00:00.000Z  spans   33.333%   40m0s       0s    40m0s       1        0       0         0",
+        "2024-05-06T07:00:00.000Z  stays  100.000%      0s       0s       0s       0        0       0         0",
+        "2024-05-06T07:00:00.000Z  端子   100.000%      0s       0s       0s       0        0       0         0",
+        "2024-05-06T08:00:00.000Z  spans    0.000%  1h0m0s       0s   1h0m0s       0        0       0         0",
+        "2024-05-06T08:00:00.000Z  stays   25.000%   45m0s       0s    45m0s       1        0       0         0",
+        "2024-05-06T08:00:00.000Z  端子   100.000%      0s       0s       0s       0        1       1         0",
+        "2024-05-06T08:00:00.000Z  ends   100.000%      0s       0s       0s       0        0       0         0",
+      ],
+    )
+
+    // Unlike `worse`, `downtime` takes no year with a sign.
+    refusal = run_command("downtime --from 2024-05-06 --until +002024-05-06T09:00:00Z")
+    expect refusal.exit_code == 2 and refusal.stdout == "" and refusal.stderr.contains("--until")
   })
 }
