@@ -14,6 +14,7 @@ import /src/ports/histories {
 }
 import /src/ports/rack { Rack }
 import ./batch_count
+import ./damage { Damage }
 import ./lone_file
 
 // Only `sync` adds to the log, and nothing replaces it with a checkpoint.
@@ -88,7 +89,7 @@ pub fn open(folder: Path) -> Ledger {
     batches += 1
     restore_batch(edit rack, batch)
   }) catch error.Error { cause: :damaged, .. } {
-    fail damaged_log()
+    fail Damage.bad_batch.error()
   }
 
   if not log.is_ok() {
@@ -232,42 +233,24 @@ fn try_read_batches(folder: Path, replay: fn([u8]) -> Bool) {
     found += 1
     replay(batch)
   }) catch e {
-    if e.cause is :damaged { fail damaged_log() }
+    if e.cause is :damaged { fail Damage.bad_batch.error() }
     if e.cause is not :missing { fail e }
-    if confirmed > 0 { fail missing_file() }
+    if confirmed > 0 { fail Damage.missing_file.error() }
 
     // A first start may have been cut short, or the file that's left may hold the whole log.
     batches = lone_file.batches(folder, log_name) catch error.Error { cause: :damaged, .. } {
-      fail missing_file()
+      fail Damage.missing_file.error()
     }
 
     if batches.is_empty() { fail e }
     for batch in batches {
-      if not replay(batch) { fail damaged_log() }
+      if not replay(batch) { fail Damage.bad_batch.error() }
     }
   }
 
   // All that's left has been replayed, so nothing but the count stands in the way.
-  if found < confirmed {
-    fail damaged("the ledger is damaged: only {found} of its {confirmed} batches are left", :count)
-  }
+  if found < confirmed { fail Damage.lost_end(found, confirmed).error() }
 }
-
-table Remedy | advice: error.Sentence {
-  backup     | "To go on, restore a backup"
-  count      | "To go on with those, keep a copy of the folder, and remove batches.count"
-}
-
-fn damaged(reason: error.Sentence, remedy: Remedy) -> error.Error {
-  error.new_with_cause(500, "{reason}. {remedy.advice}", :damaged)
-}
-
-fn missing_file() -> error.Error {
-  damaged("the ledger is damaged: events.0 or events.1 is missing", :backup)
-}
-
-// This replaces the log's own errors for damage, which give no remedy, or one for other programs.
-fn damaged_log() -> error.Error { damaged("the journal is damaged", :backup) }
 
 // Replay goes through the rules that every saved event obeys. Returns false if the batch can't be
 // read or breaks one, which the log then reports as damage.
