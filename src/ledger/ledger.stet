@@ -4,7 +4,6 @@
 // The log is the history itself, so it never gets a checkpoint.
 pub module
 
-import backoff
 import bytes
 import error
 import server/wal
@@ -15,13 +14,11 @@ import /src/ports/histories {
 import /src/ports/rack { Rack }
 import ./batch_count
 import ./damage { Damage }
-import ./lone_file
+import ./log_reader { log_name }
 
 // Only `sync` adds to the log, and nothing replaces it with a checkpoint.
 claim never uses wal.BlockingLog.append except [Ledger.sync]
 claim never uses wal.BlockingLog.checkpoint_if_due
-
-const log_name = "events"
 
 // A ledger that's open for writing. Only `open` makes one, so it has always been settled first.
 pub unique type Ledger {
@@ -179,77 +176,16 @@ pub fn read(folder: Path, visit: fn(Event)) -> Rack {
   claim never uses files except [files.read]
 
   var rack = Rack.new()
-  read_batches(folder, batch => replay_batch(edit rack, batch, visit))
+  log_reader.read(folder, batch => replay_batch(edit rack, batch, visit))
   rack
 }
 
 // Fails if the log is damaged, or lacks a batch that it once confirmed.
 pub fn check_complete(folder: Path) {
-  if looks_complete(folder) { return }
+  if log_reader.looks_whole(folder) { return }
 
   // Whether what's left can be replayed decides the remedy, and whether to make a missing file.
   _ = read(folder, _ => {}) catch error.Error { cause: :missing, .. } { return }
-}
-
-// This is quick, since it counts the batches without replaying them.
-fn looks_complete(folder: Path) -> Bool {
-  confirmed = batch_count.read(folder)
-  var found = 0
-  wal.read(folder, log_name, _ => {
-    found += 1
-    true
-  }) catch error.Error { cause: :damaged | :missing | :busy, .. } {
-    return false
-  }
-
-  found >= confirmed
-}
-
-// Passes each batch to `replay`, once and in order. A collector that starts meanwhile may trim the
-// log or move it to its other file, which interrupts the reading. The next try skips what was
-// replayed. That's safe because every batch but the last keeps its place for good, and a try that
-// gets as far as the last one is finished.
-fn read_batches(folder: Path, replay: fn([u8]) -> Bool) {
-  var replayed = 0, retries = backoff.Backoff.new(max_attempts: 10, first_delay: 10ms)
-  loop {
-    var found = 0
-    return try_read_batches(folder, batch => {
-      found += 1
-      if found <= replayed { return true }
-      replayed = found
-      replay(batch)
-    }) catch e {
-      if e.cause is :busy and retries.wait() { continue }
-      fail e
-    }
-  }
-}
-
-fn try_read_batches(folder: Path, replay: fn([u8]) -> Bool) {
-  // The note is read before the log, or a collector could move it past what was read.
-  confirmed = batch_count.read(folder)
-  var found = 0
-  wal.read(folder, log_name, batch => {
-    found += 1
-    replay(batch)
-  }) catch e {
-    if e.cause is :damaged { fail Damage.bad_batch.error() }
-    if e.cause is not :missing { fail e }
-    if confirmed > 0 { fail Damage.missing_file.error() }
-
-    // A first start may have been cut short, or the file that's left may hold the whole log.
-    batches = lone_file.batches(folder, log_name) catch error.Error { cause: :damaged, .. } {
-      fail Damage.missing_file.error()
-    }
-
-    if batches.is_empty() { fail e }
-    for batch in batches {
-      if not replay(batch) { fail Damage.bad_batch.error() }
-    }
-  }
-
-  // All that's left has been replayed, so nothing but the count stands in the way.
-  if found < confirmed { fail Damage.lost_end(found, confirmed).error() }
 }
 
 // Replay goes through the rules that every saved event obeys. Returns false if the batch can't be
