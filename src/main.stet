@@ -89,7 +89,7 @@ fn read_rack(folder: Path, port: Str?) -> Rack {
 
 // The events are printed as they're replayed, since there may be too many to hold.
 fn print_events(folder: Path, port: Str?) {
-  ledger.check_complete(folder)
+  ledger.refuse_if_damaged(folder)
   io.with_stdout(add => {
     // A replay can't be stopped from inside, so a failed write is held until it ends.
     var write_failure: io.Error? = none

@@ -23,7 +23,7 @@ claim never uses wal.BlockingLog.checkpoint_if_due
 // A ledger that's open for writing. Only `open` makes one, so it has always been settled first.
 pub unique type Ledger {
   log: wal.BlockingLog,
-  note: batch_count.Note,
+  count_file: batch_count.CountFile,
   batches: Size,  // how many the log holds
   pub readonly rack: Rack,
   pub readonly unsynced: List<Event>,
@@ -70,21 +70,21 @@ pub fn open(folder: Path) -> Ledger {
   }
 
   // The check comes first, since opening the log would remove what's left of a damaged end.
-  claim before wal.open_blocking(_, _, _) { check_complete returned _ }
+  claim before wal.open_blocking(_, _, _) { refuse_if_damaged returned _ }
 
   // What's settled is the state that the replay left, so a break that was replayed isn't forgotten.
-  claim never uses replay_batch except [check_complete, restore_batch]
+  claim never uses replay_batch except [refuse_if_damaged, replay_for_writing]
   claim before Rack.settle(rack, _) {
-    not restore_batch called
-      or (last restore_batch(replayed, _) returned _ and identical(replayed, rack))
+    not replay_for_writing called
+      or (last replay_for_writing(replayed, _) returned _ and identical(replayed, rack))
   }
 
-  check_complete(folder)
+  refuse_if_damaged(folder)
 
   var rack = Rack.new(), batches: Size = 0
   log = wal.open_blocking(folder, log_name, batch => {
     batches += 1
-    restore_batch(edit rack, batch)
+    replay_for_writing(edit rack, batch)
   }) catch error.Error { cause: :damaged, .. } {
     fail Damage.bad_batch.error()
   }
@@ -97,7 +97,7 @@ pub fn open(folder: Path) -> Ledger {
   closings = rack.settle(Clock.now())
   var ledger = Ledger {
     log,
-    note: batch_count.open(folder),
+    count_file: batch_count.open(folder),
     batches,
     rack,
     unsynced: closings,
@@ -108,8 +108,9 @@ pub fn open(folder: Path) -> Ledger {
   ledger
 }
 
-// The replay that a collector goes on from, which `open`'s claims have to tell from a check's.
-fn restore_batch(edit rack: Rack, batch: [u8]) -> Bool {
+// The replay that a collector goes on from. It has its own name so that `open`'s claims can tell it
+// from the replay in `refuse_if_damaged`, whose rack is thrown away.
+fn replay_for_writing(edit rack: Rack, batch: [u8]) -> Bool {
   replay_batch(edit rack, batch, _ => {})
 }
 
@@ -151,13 +152,13 @@ pub fn Ledger.sync(edit self) {
 
   claim wal.BlockingLog.append.calls.size <= 1
 
-  // The note counts a batch once the log has confirmed it, and no sooner.
+  // A batch is counted once the log has confirmed it, and no sooner.
   claim @batches == old @batches + if wal.BlockingLog.append returned _ { 1 } else { 0 }
-  claim before batch_count.Note.write(_, count) {
+  claim before batch_count.CountFile.write(_, count) {
     count == old @batches + if wal.BlockingLog.append returned _ { 1 } else { 0 }
   }
 
-  claim if succeeds { batch_count.Note.write(count: @batches) returned _ }
+  claim if succeeds { batch_count.CountFile.write(count: @batches) returned _ }
 
   if not @unsynced.is_empty() {
     @log.append(bytes.encode(@unsynced))
@@ -166,12 +167,13 @@ pub fn Ledger.sync(edit self) {
     @batches += 1
   }
 
-  @note.write(@batches)
+  @count_file.write(@batches)
 }
 
 // Passes each event to `visit`, in the order that they were recorded, and returns the ports' state.
-// It changes nothing, so it can run beside a collector. If the log has lost its end, this fails
-// only after it has visited the rest, so call `check_complete` first if `visit` can't be undone.
+// It changes nothing, so it can run beside a collector. If there's no ledger, it fails with the
+// cause :missing. If the log has lost its end, it fails only after it has visited the rest, so call
+// `refuse_if_damaged` first if `visit` can't be undone.
 pub fn read(folder: Path, visit: fn(Event)) -> Rack {
   claim never uses files except [files.read]
 
@@ -180,11 +182,14 @@ pub fn read(folder: Path, visit: fn(Event)) -> Rack {
   rack
 }
 
-// Fails if the log is damaged, or lacks a batch that it once confirmed.
-pub fn check_complete(folder: Path) {
+// Fails if the log has lost a batch or a file that it needs, or has a wrong checksum. A folder with
+// no ledger isn't damaged, so it passes. So may a batch that breaks a rule, which takes a replay to
+// find.
+pub fn refuse_if_damaged(folder: Path) {
   if log_reader.looks_whole(folder) { return }
 
-  // Whether what's left can be replayed decides the remedy, and whether to make a missing file.
+  // Whether what's left can be replayed decides the remedy, and whether a lone file is the whole
+  // log.
   _ = read(folder, _ => {}) catch error.Error { cause: :missing, .. } { return }
 }
 

@@ -131,8 +131,8 @@ test "a log with any byte of its batches changed is refused" {
 
 test "a count that's missing or torn refuses nothing, and the next start writes it again" {
   events = save_three_batches()
-  note = copy Fs.files["data/batches.count"]
-  at = each(0..note.size)
+  count = copy Fs.files["data/batches.count"]
+  at = each(0..count.size)
   match each(0..3) {
     0 => _ = Fs.files.swap_remove("data/batches.count")
     1 => Fs.files["data/batches.count"].truncate(at)
@@ -141,7 +141,7 @@ test "a count that's missing or torn refuses nothing, and the next start writes 
 
   expect saved_events() == events
   crash(open("data"))
-  expect Fs.files["data/batches.count"] == note
+  expect Fs.files["data/batches.count"] == count
 }
 
 test "whichever write of a sync fails, trying again saves its events once" {

@@ -72,8 +72,8 @@ fn scan(folder: Path, confirmed: u64, replay: fn(Size, [u8]) -> Bool) -> Finding
   if found < confirmed { :damaged(:lost_end(found, confirmed)) } else { :whole }
 }
 
-// The file that's left may hold the whole log, or be the spare of a log that's gone. If there's no
-// file or it's empty, no start ever finished making the ledger.
+// The file that's left may hold the whole log, or be the spare of a log that's gone. If it has no
+// batch, or no file is left, there's no ledger.
 fn read_lone_file(folder: Path, replay: fn(Size, [u8]) -> Bool) {
   batches = lone_file.batches(folder, log_name) catch error.Error { cause: :damaged, .. } {
     fail Damage.missing_file.error()
