@@ -4,7 +4,8 @@ import server/scenarios {
   write_file,
 }
 import ./helpers {
-  collect, every_command, expect_output, save_unchecked, send, stop_collector, with_tool, write_log,
+  collect, every_command, expect_output, lines, save_unchecked, send, stop_collector, with_tool,
+  write_log,
 }
 
 const five_reports: List<Str> = [
@@ -257,5 +258,13 @@ test "a question isn't misled by a collector that replaces a missing file" with 
     } else {
       check_concurrent("collect", "counts", reads: ["counts"])
     }
+  })
+}
+
+test "a lone file is read in a folder that's named like the missing one" with scenarios {
+  with_tool(() => {
+    expect run_command("--data data/events.1 collect", input: lines(five_reports)).exit_code == 0
+    for name in ["events.1", "batches.count"] { remove_file("data/events.1/{name}") }
+    expect_output("--data data/events.1 events", five_reports)
   })
 }

@@ -43,6 +43,9 @@ type EmptyStandIn { absent: Text, present: Path, handle: FileId? = none }
 
 EmptyStandIn is Disk {
   fn open(edit self, at: At, _mode: OpenMode, access: FileAccess) -> Disk.open {
+    // Paths have no `==`, and `wal.read` spells this one itself, so it's known by its ending.
+    // That's enough, since this disk serves only that one call. It opens nothing but the log's own
+    // files, all in one folder, and no other of their names ends in the same way.
     is_absent = at is :path(path) and "{path}".ends_with(@absent)
     if not is_absent { return Disk.open(at, :read, access) }
 
