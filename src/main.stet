@@ -14,6 +14,7 @@ import ./queries/hours { Hour }
 import ./queries/listings
 import ./queries/percents { Percent }
 import ./queries/periods { BadPeriod, Unit }
+import ./queries/port_filters { PortFilter }
 import ./queries/times { AnyTime, Length, Time }
 import ./queries/trends { Trend }
 
@@ -25,16 +26,12 @@ data Options {
 
 type Command =
   | collect  // close any breaks that were left open, then record reports from standard input
-  | events(Filter)  // list the events in the order that they were recorded
-  | counts(Filter)  // count each port's errors
-  | breaks(Filter)  // list the breaks, and how long each lasted
-  | hour(hour: Hour, Filter)  // show what happened in an hour, such as 2027-01-07T14 (UTC)
+  | events(PortFilter)  // list the events in the order that they were recorded
+  | counts(PortFilter)  // count each port's errors
+  | breaks(PortFilter)  // list the breaks, and how long each lasted
+  | hour(hour: Hour, PortFilter)  // show what happened in an hour, such as 2027-01-07T14 (UTC)
   | worse(Period)  // list the ports with more errors in the latest window than in the one before
-  | downtime(DowntimeOptions)  // show how long each port was down over a period
-
-data Filter {
-  port: Text?,  // show only this port
-}
+  | downtime(DowntimeOptions, PortFilter)  // show how long each port was down over a period
 
 data Period {
   window: Length = 24h,  // the length of each window
@@ -47,11 +44,9 @@ data DowntimeOptions {
   by: Unit?,              // report each UTC day or hour by itself
   below: Percent?,        // show only the rows whose up is less than this
   ignore_under: Length?,  // count an outage that's shorter than this as up, unless it's still open
-  port: Text?,            // show only this port
 }
 
 Options is cli.Cli { data as "--data DIR", command as "COMMAND" }
-Filter is cli.Cli { port as "--port NAME" }
 Period is cli.Cli { window as "--window LENGTH", until as "--until TIME" }
 
 DowntimeOptions is cli.Cli {
@@ -60,7 +55,6 @@ DowntimeOptions is cli.Cli {
   by as "--by UNIT"
   below as "--below PERCENT"
   ignore_under as "--ignore-under LENGTH"
-  port as "--port NAME"
 }
 
 table Exit      | code: u8 {
@@ -72,29 +66,29 @@ table Exit      | code: u8 {
 
 fn print(text: Str) { io.with_stdout(add => add(text)) }
 
-// Replays the ledger for a question about `port`. One that never reported may be healthy or
+// Replays the ledger for a question. A port that never reported may be healthy or
 // mistyped, so it gets a notice, and the question is still answered.
-fn read_about(folder: Path, port: Str?, visit: fn(Event)) -> Rack {
+fn read_about(folder: Path, filter: PortFilter, visit: fn(Event)) -> Rack {
   rack = ledger.read(folder, visit)
-  if port is some(name) and not rack.ports.has(name) {
+  if filter.port is some(name) and not rack.ports.has(name) {
     Log.line("line-ledger: the ledger has no port named {system.unquoted_line(name)}")
   }
 
   rack
 }
 
-fn read_rack(folder: Path, port: Str?) -> Rack {
-  read_about(folder, port, _ => {})
+fn read_rack(folder: Path, filter: PortFilter) -> Rack {
+  read_about(folder, filter, _ => {})
 }
 
 // The events are printed as they're replayed, since there may be too many to hold.
-fn print_events(folder: Path, port: Str?) {
+fn print_events(folder: Path, filter: PortFilter) {
   ledger.refuse_if_damaged(folder)
   io.with_stdout(add => {
     // A replay can't be stopped from inside, so a failed write is held until it ends.
     var write_failure: io.Error? = none
-    _ = read_about(folder, port, event => {
-      if write_failure is none and listings.is_chosen(event.port, port) {
+    _ = read_about(folder, filter, event => {
+      if write_failure is none and filter.keeps(event.port) {
         add("{listings.event_line(event)}\n") catch e { write_failure = e }
       }
     })
@@ -103,13 +97,13 @@ fn print_events(folder: Path, port: Str?) {
   })
 }
 
-fn print_hour(folder: Path, hour: Hour, port: Str?) {
+fn print_hour(folder: Path, hour: Hour, filter: PortFilter) {
   var during = List<Event>()
-  rack = read_about(folder, port, event => {
-    if hour.has(event.at) and listings.is_chosen(event.port, port) { during.push(event) }
+  rack = read_about(folder, filter, event => {
+    if hour.has(event.at) and filter.keeps(event.port) { during.push(event) }
   })
 
-  print(hour.story(rack, port, during))
+  print(hour.story(rack, filter, during))
 }
 
 fn print_worsening(folder: Path, period: Period) {
@@ -118,10 +112,10 @@ fn print_worsening(folder: Path, period: Period) {
   print(trend.worsening_table())
 }
 
-fn print_downtime(folder: Path, options: DowntimeOptions) {
+fn print_downtime(folder: Path, options: DowntimeOptions, filter: PortFilter) {
   period = periods.Period.new(options.from.at, options.until?.at, Clock.now(), options.by)
-  var downtime = Downtime.new(period, options.port, options.below, options.ignore_under else 0s)
-  rack = read_about(folder, options.port, event => downtime.add(event))
+  var downtime = Downtime.new(period, filter, options.below, options.ignore_under else 0s)
+  rack = read_about(folder, filter, event => downtime.add(event))
   io.with_stdout(add => downtime.write_table(rack, add))
 }
 
@@ -132,12 +126,12 @@ fn run(folder: Path, command: Command) -> Exit {
 
   match command {
     :collect => if collector.collect(folder) > 0 { return :lines_refused }
-    :events(filter) => print_events(folder, filter.port)
-    :counts(filter) => print(listings.counts_table(read_rack(folder, filter.port), filter.port))
-    :breaks(filter) => print(listings.breaks_table(read_rack(folder, filter.port), filter.port))
-    :hour(hour, filter) => print_hour(folder, hour, filter.port)
+    :events(filter) => print_events(folder, filter)
+    :counts(filter) => print(listings.counts_table(read_rack(folder, filter), filter))
+    :breaks(filter) => print(listings.breaks_table(read_rack(folder, filter), filter))
+    :hour(hour, filter) => print_hour(folder, hour, filter)
     :worse(period) => print_worsening(folder, period)
-    :downtime(options) => print_downtime(folder, options)
+    :downtime(options, filter) => print_downtime(folder, options, filter)
   }
 
   :done

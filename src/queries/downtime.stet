@@ -6,9 +6,9 @@ import unicode
 import /src/ports/events { Event }
 import /src/ports/port_state { Counts }
 import /src/ports/rack { Rack }
-import ./listings
 import ./percents { Percent }
 import ./periods { Period }
+import ./port_filters { PortFilter }
 import ./spans { Span }
 import ./timelines { LineError, Summary, Timeline }
 
@@ -20,7 +20,7 @@ const alignments = [:left] + List.filled(8, unicode.Align.right)
 
 pub type Downtime {
   period: Period,
-  chosen: Text?,
+  filter: PortFilter,
   below: Percent?,
   ignore_under: Duration,
   errors: Map<Text, List<LineError>>,
@@ -28,24 +28,22 @@ pub type Downtime {
 
 pub fn Downtime.new(
   take period: Period,
-  chosen: Str?,
+  take filter: PortFilter,
   below: Percent?,
   ignore_under: Duration,
 ) -> Downtime {
-  Downtime { period, chosen, below, ignore_under, errors: Map() }
+  Downtime { period, filter, below, ignore_under, errors: Map() }
 }
 
 // The rack has the breaks, but not the times of the other errors, so those are kept from replay.
 pub fn Downtime.add(edit self, event: Event) {
-  if event.kind.is_error
-      and @period.whole.has(event.at)
-      and listings.is_chosen(event.port, @chosen) {
+  if event.kind.is_error and @period.whole.has(event.at) and @filter.keeps(event.port) {
     @errors.get_or_insert(event.port, []).push(LineError { at: event.at, kind: event.kind })
   }
 }
 
 pub fn Downtime.write_table<E>(take self, rack: Rack, write: fn([u8]) fails E) {
-  ports = rack.ports.keys().filter(name => listings.is_chosen(name, @chosen)).sorted()
+  ports = @filter.names_in(rack)
   var timelines = List<Timeline>()
   for port in ports {
     timelines.push(Timeline.new(rack.ports[port], @errors.swap_remove(port) else [], @ignore_under))

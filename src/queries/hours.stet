@@ -6,6 +6,7 @@ import /src/ports/events { Event }
 import /src/ports/port_state { PortState }
 import /src/ports/rack { Rack }
 import ./listings
+import ./port_filters { PortFilter }
 
 // Sixty minutes, which include their start but not their end.
 pub data Hour { start: Moment }
@@ -27,12 +28,10 @@ pub fn Hour.has(self, at: Moment) -> Bool { @start <= at < @start + 1h }
 
 // Lists the ports that were down as the hour began, and then its `events` in order of time. A port
 // that's down for the whole hour has no event in it, and would otherwise look healthy.
-pub fn Hour.story(self, rack: Rack, chosen: Str?, events: [Event]) -> Text {
+pub fn Hour.story(self, rack: Rack, filter: PortFilter, events: [Event]) -> Text {
   var down = List<(Moment, Text)>()
   for port, state in rack.ports {
-    if listings.is_chosen(port, chosen) and down_since(state, @start) is some(since) {
-      down.push((since, port))
-    }
+    if filter.keeps(port) and down_since(state, @start) is some(since) { down.push((since, port)) }
   }
 
   var story = ""

@@ -6,16 +6,14 @@ import unicode
 import /src/ports/events { Event }
 import /src/ports/port_state { Closing }
 import /src/ports/rack { Rack }
+import ./port_filters { PortFilter }
 
 // This is the form that the collector reads.
 pub fn event_line(event: Event) -> Text { "{event.at} {event.port} {event.kind.word}" }
 
-// Returns whether `port` is the one that was asked for. If none was, every port is.
-pub fn is_chosen(port: Str, chosen: Str?) -> Bool { chosen is none or chosen == port }
-
-pub fn counts_table(rack: Rack, chosen: Str?) -> Text {
+pub fn counts_table(rack: Rack, filter: PortFilter) -> Text {
   var rows: List<List<Text>> = [["port", "breaks", "framing", "parity", "overruns", "down since"]]
-  for port in rack.ports.keys().filter(name => is_chosen(name, chosen)).sorted() {
+  for port in filter.names_in(rack) {
     state = rack.ports[port]
     rows.push([
       port,
@@ -33,10 +31,10 @@ pub fn counts_table(rack: Rack, chosen: Str?) -> Text {
 data Break { port: Text, start: Moment, closing: Closing? }
 
 // Returns the breaks, open ones too, in order of their starts.
-fn breaks_of(rack: Rack, chosen: Str?) -> List<Break> {
+fn breaks_of(rack: Rack, filter: PortFilter) -> List<Break> {
   var breaks = List<Break>()
   for port, state in rack.ports {
-    if not is_chosen(port, chosen) { continue }
+    if not filter.keeps(port) { continue }
     for start, closing in state.closed { breaks.push(Break { port, start, closing }) }
     if state.open_since is some(start) { breaks.push(Break { port, start, closing: none }) }
   }
@@ -45,9 +43,9 @@ fn breaks_of(rack: Rack, chosen: Str?) -> List<Break> {
   breaks
 }
 
-pub fn breaks_table(rack: Rack, chosen: Str?) -> Text {
+pub fn breaks_table(rack: Rack, filter: PortFilter) -> Text {
   var rows: List<List<Text>> = [["port", "start", "end", "lasted", "closed by"]]
-  for each_break in breaks_of(rack, chosen) { rows.push(break_row(each_break)) }
+  for each_break in breaks_of(rack, filter) { rows.push(break_row(each_break)) }
   unicode.format_table(rows, [:left, :left, :left, :right])
 }
 
