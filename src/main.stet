@@ -6,15 +6,12 @@ import error
 import io
 import system
 import ./collector/collector
-import ./ledger/ledger
-import ./ports/events { Event }
-import ./ports/rack { Rack }
 import ./queries/downtime { Downtime }
 import ./queries/hours { Hour }
-import ./queries/listings
 import ./queries/percents { Percent }
 import ./queries/periods { BadPeriod, Unit }
 import ./queries/port_filters { PortFilter }
+import ./queries/questions
 import ./queries/times { AnyTime, Length, Time }
 import ./queries/trends { Trend }
 
@@ -64,59 +61,11 @@ table Exit      | code: u8 {
   stream_failed | 4
 }
 
-fn print(text: Str) { io.with_stdout(add => add(text)) }
+fn Period.trend(self) -> Trend { Trend.new(@until?.at else Clock.now(), @window) }
 
-// Replays the ledger for a question. A port that never reported may be healthy or
-// mistyped, so it gets a notice, and the question is still answered.
-fn read_about(folder: Path, filter: PortFilter, visit: fn(Event)) -> Rack {
-  rack = ledger.read(folder, visit)
-  if filter.port is some(name) and not rack.ports.has(name) {
-    Log.line("line-ledger: the ledger has no port named {system.unquoted_line(name)}")
-  }
-
-  rack
-}
-
-fn read_rack(folder: Path, filter: PortFilter) -> Rack {
-  read_about(folder, filter, _ => {})
-}
-
-// The events are printed as they're replayed, since there may be too many to hold.
-fn print_events(folder: Path, filter: PortFilter) {
-  ledger.refuse_if_damaged(folder)
-  io.with_stdout(add => {
-    // A replay can't be stopped from inside, so a failed write is held until it ends.
-    var write_failure: io.Error? = none
-    _ = read_about(folder, filter, event => {
-      if write_failure is none and filter.keeps(event.port) {
-        add("{listings.event_line(event)}\n") catch e { write_failure = e }
-      }
-    })
-
-    if write_failure is some(e) { fail e }
-  })
-}
-
-fn print_hour(folder: Path, hour: Hour, filter: PortFilter) {
-  var during = List<Event>()
-  rack = read_about(folder, filter, event => {
-    if hour.has(event.at) and filter.keeps(event.port) { during.push(event) }
-  })
-
-  print(hour.story(rack, filter, during))
-}
-
-fn print_worsening(folder: Path, period: Period) {
-  var trend = Trend.new(period.until?.at else Clock.now(), period.window)
-  _ = ledger.read(folder, event => trend.add(event))
-  print(trend.worsening_table())
-}
-
-fn print_downtime(folder: Path, options: DowntimeOptions, filter: PortFilter) {
-  period = periods.Period.new(options.from.at, options.until?.at, Clock.now(), options.by)
-  var downtime = Downtime.new(period, filter, options.below, options.ignore_under else 0s)
-  rack = read_about(folder, filter, event => downtime.add(event))
-  io.with_stdout(add => downtime.write_table(rack, add))
+fn DowntimeOptions.downtime(self) -> Downtime {
+  period = periods.Period.new(@from.at, @until?.at, Clock.now(), @by)
+  Downtime.new(period, @below, @ignore_under else 0s)
 }
 
 fn run(folder: Path, command: Command) -> Exit {
@@ -126,12 +75,12 @@ fn run(folder: Path, command: Command) -> Exit {
 
   match command {
     :collect => if collector.collect(folder) > 0 { return :lines_refused }
-    :events(filter) => print_events(folder, filter)
-    :counts(filter) => print(listings.counts_table(read_rack(folder, filter), filter))
-    :breaks(filter) => print(listings.breaks_table(read_rack(folder, filter), filter))
-    :hour(hour, filter) => print_hour(folder, hour, filter)
-    :worse(period) => print_worsening(folder, period)
-    :downtime(options, filter) => print_downtime(folder, options, filter)
+    :events(filter) => questions.print_events(folder, filter)
+    :counts(filter) => questions.print_counts(folder, filter)
+    :breaks(filter) => questions.print_breaks(folder, filter)
+    :hour(hour, filter) => questions.print_hour(folder, hour, filter)
+    :worse(period) => questions.print_worsening(folder, period.trend())
+    :downtime(options, filter) => questions.print_downtime(folder, options.downtime(), filter)
   }
 
   :done

@@ -20,30 +20,24 @@ const alignments = [:left] + List.filled(8, unicode.Align.right)
 
 pub type Downtime {
   period: Period,
-  filter: PortFilter,
   below: Percent?,
   ignore_under: Duration,
   errors: Map<Text, List<LineError>>,
 }
 
-pub fn Downtime.new(
-  take period: Period,
-  take filter: PortFilter,
-  below: Percent?,
-  ignore_under: Duration,
-) -> Downtime {
-  Downtime { period, filter, below, ignore_under, errors: Map() }
+pub fn Downtime.new(take period: Period, below: Percent?, ignore_under: Duration) -> Downtime {
+  Downtime { period, below, ignore_under, errors: Map() }
 }
 
 // The rack has the breaks, but not the times of the other errors, so those are kept from replay.
 pub fn Downtime.add(edit self, event: Event) {
-  if event.kind.is_error and @period.whole.has(event.at) and @filter.keeps(event.port) {
+  if event.kind.is_error and @period.whole.has(event.at) {
     @errors.get_or_insert(event.port, []).push(LineError { at: event.at, kind: event.kind })
   }
 }
 
-pub fn Downtime.write_table<E>(take self, rack: Rack, write: fn([u8]) fails E) {
-  ports = @filter.names_in(rack)
+pub fn Downtime.write_table<E>(take self, rack: Rack, filter: PortFilter, write: fn([u8]) fails E) {
+  ports = filter.names_in(rack)
   var timelines = List<Timeline>()
   for port in ports {
     timelines.push(Timeline.new(rack.ports[port], @errors.swap_remove(port) else [], @ignore_under))

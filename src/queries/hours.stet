@@ -24,19 +24,28 @@ pub Hour is FromText {
   }
 }
 
-pub fn Hour.has(self, at: Moment) -> Bool { @start <= at < @start + 1h }
+fn Hour.has(self, at: Moment) -> Bool { @start <= at < @start + 1h }
 
-// Lists the ports that were down as the hour began, and then its `events` in order of time. A port
+pub type Story { hour: Hour, events: List<Event> }
+
+pub fn Story.new(hour: Hour) -> Story { Story { hour, events: [] } }
+
+pub fn Story.add(edit self, event: Event) {
+  if @hour.has(event.at) { @events.push(event) }
+}
+
+// Lists the ports that were down as the hour began, and then its events in order of time. A port
 // that's down for the whole hour has no event in it, and would otherwise look healthy.
-pub fn Hour.story(self, rack: Rack, filter: PortFilter, events: [Event]) -> Text {
+pub fn Story.text(self, rack: Rack, filter: PortFilter) -> Text {
+  start = @hour.start
   var down = List<(Moment, Text)>()
   for port, state in rack.ports {
-    if filter.keeps(port) and down_since(state, @start) is some(since) { down.push((since, port)) }
+    if filter.keeps(port) and down_since(state, start) is some(since) { down.push((since, port)) }
   }
 
   var story = ""
-  for (since, port) in down.sorted() { story.add("{@start} {port} down since {since}\n") }
-  for event in events.sorted_by(event => event.at) { story.add("{listings.event_line(event)}\n") }
+  for (since, port) in down.sorted() { story.add("{start} {port} down since {since}\n") }
+  for event in @events.sorted_by(event => event.at) { story.add("{listings.event_line(event)}\n") }
   story
 }
 

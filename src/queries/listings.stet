@@ -1,6 +1,4 @@
 // Lists what the ledger holds: its events, each port's counts, and the breaks.
-pub module
-
 import time
 import unicode
 import /src/ports/events { Event }
