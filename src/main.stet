@@ -9,10 +9,10 @@ import ./collector/collector
 import ./queries/downtime { Downtime }
 import ./queries/hours { Hour }
 import ./queries/percents { Percent }
-import ./queries/periods { BadPeriod, Unit }
+import ./queries/periods { BadPeriod, Period, Unit }
 import ./queries/port_filters { PortFilter }
 import ./queries/questions
-import ./queries/times { AnyTime, Length, Time }
+import ./queries/times { AnyYearTime, FourDigitYearTime, Length }
 import ./queries/trends { Trend }
 
 // Keeps a history of the errors on serial lines.
@@ -27,24 +27,25 @@ type Command =
   | counts(PortFilter)  // count each port's errors
   | breaks(PortFilter)  // list the breaks, and how long each lasted
   | hour(hour: Hour, PortFilter)  // show what happened in an hour, such as 2027-01-07T14 (UTC)
-  | worse(Period)  // list the ports with more errors in the latest window than in the one before
+  // list the ports with more errors in the latest window than in the one before
+  | worse(WorseOptions)
   | downtime(DowntimeOptions, PortFilter)  // show how long each port was down over a period
 
-data Period {
+data WorseOptions {
   window: Length = 24h,  // the length of each window
-  until: AnyTime?,       // when the latest window ends (now by default)
+  until: AnyYearTime?,   // when the latest window ends (now by default)
 }
 
 data DowntimeOptions {
-  from: Time,             // when the period starts, as a date (UTC) or a time
-  until: Time?,           // when it ends (now by default, and at the latest)
-  by: Unit?,              // report each UTC day or hour by itself
-  below: Percent?,        // show only the rows whose up is less than this
+  from: FourDigitYearTime,  // when the period starts, as a date (UTC) or a time
+  until: FourDigitYearTime?,  // when it ends (now by default, and at the latest)
+  by: Unit?,  // report each UTC day or hour by itself
+  below: Percent?,  // show only the rows whose up is less than this
   ignore_under: Length?,  // count an outage that's shorter than this as up, unless it's still open
 }
 
 Options is cli.Cli { data as "--data DIR", command as "COMMAND" }
-Period is cli.Cli { window as "--window LENGTH", until as "--until TIME" }
+WorseOptions is cli.Cli { window as "--window LENGTH", until as "--until TIME" }
 
 DowntimeOptions is cli.Cli {
   from as "--from TIME"
@@ -61,10 +62,10 @@ table Exit      | code: u8 {
   stream_failed | 4
 }
 
-fn Period.trend(self) -> Trend { Trend.new(@until?.at else Clock.now(), @window) }
+fn WorseOptions.trend(self) -> Trend { Trend.new(@until?.at else Clock.now(), @window) }
 
 fn DowntimeOptions.downtime(self) -> Downtime {
-  period = periods.Period.new(@from.at, @until?.at, Clock.now(), @by)
+  period = Period.new(@from.at, @until?.at, Clock.now(), @by)
   Downtime.new(period, @below, @ignore_under else 0s)
 }
 
@@ -79,7 +80,7 @@ fn run(folder: Path, command: Command) -> Exit {
     :counts(filter) => questions.print_counts(folder, filter)
     :breaks(filter) => questions.print_breaks(folder, filter)
     :hour(hour, filter) => questions.print_hour(folder, hour, filter)
-    :worse(period) => questions.print_worsening(folder, period.trend())
+    :worse(options) => questions.print_worsening(folder, options.trend())
     :downtime(options, filter) => questions.print_downtime(folder, options.downtime(), filter)
   }
 

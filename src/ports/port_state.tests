@@ -1,13 +1,13 @@
 fn second(count: Int) -> Moment { Moment.from_seconds(count) }
 
-fn down_since(start: Int) -> PortState {
+fn with_open_break(start: Int) -> PortState {
   var state = PortState.new()
   state.record(:line_break, second(start))
   state
 }
 
 test "a recovery closes the break, once" {
-  var state = down_since(10)
+  var state = with_open_break(10)
   state.record(:recovery, second(25))
   expect state.record(:recovery, second(26)) fails :nothing_open
   expect state.record(:restart, second(27)) fails :nothing_open
@@ -17,13 +17,13 @@ test "a recovery closes the break, once" {
 }
 
 test "a second break can't open while the first is open" {
-  var state = down_since(10)
+  var state = with_open_break(10)
   expect state.record(:line_break, second(11)) fails :already_open
   expect state.open_since == second(10)
 }
 
 test "a break that's sent again isn't counted again, whether it's open or closed" {
-  var state = down_since(10)
+  var state = with_open_break(10)
   expect state.record(:line_break, second(10)) fails :repeated_break
   state.record(each(:recovery, :restart), second(20))
   expect state.record(:line_break, second(10)) fails :repeated_break
@@ -31,7 +31,7 @@ test "a break that's sent again isn't counted again, whether it's open or closed
 }
 
 test "a break may end at the instant that it starts" {
-  var state = down_since(10)
+  var state = with_open_break(10)
   state.record(:recovery, second(10))
   expect state.closed.get(second(10))
     == Closing { end: second(10), closer: :recovery, was_clock_behind: false }
@@ -39,7 +39,7 @@ test "a break may end at the instant that it starts" {
 
 test "a break that's dated far in the future doesn't block the port" {
   start = 200_000_000_000
-  var state = down_since(start)
+  var state = with_open_break(start)
   state.record(:recovery, second(20))
   state.record(:line_break, second(30))
   expect state.closed.get(second(start))
@@ -48,7 +48,7 @@ test "a break that's dated far in the future doesn't block the port" {
 }
 
 test "other errors all count, even at one instant and during a break" {
-  var state = down_since(10)
+  var state = with_open_break(10)
   for kind in [Kind.parity, :parity, :parity, :framing, :framing, :overrun] {
     state.record(kind, second(11))
   }

@@ -40,7 +40,9 @@ pub fn Story.text(self, rack: Rack, filter: PortFilter) -> Text {
   start = @hour.start
   var down = List<(Moment, Text)>()
   for port, state in rack.ports {
-    if filter.keeps(port) and down_since(state, start) is some(since) { down.push((since, port)) }
+    if filter.keeps(port) and start_of_break_at(state, start) is some(since) {
+      down.push((since, port))
+    }
   }
 
   var story = ""
@@ -50,7 +52,7 @@ pub fn Story.text(self, rack: Rack, filter: PortFilter) -> Text {
 }
 
 // Returns the start of the break that the port was in at `at`, or of the latest if several overlap.
-fn down_since(state: PortState, at: Moment) -> Moment? {
+fn start_of_break_at(state: PortState, at: Moment) -> Moment? {
   var starts = state.break_starts()
   starts.retain(start => start < at)
   latest = try starts.max()
