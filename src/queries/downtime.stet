@@ -1,22 +1,17 @@
 // How long each port was down over a period.
 pub module
 
+import printf
 import time
 import unicode
 import /src/ports/events { Event }
-import /src/ports/port_state { Counts }
 import /src/ports/rack { Rack }
+import ./layouts { Layout }
 import ./percents { Percent }
 import ./periods { Period }
 import ./port_filters { PortFilter }
 import ./spans { Span }
 import ./timelines { LineError, Summary, Timeline }
-
-const headings: List<Text> = [
-  "port", "up", "down", "unknown", "longest", "breaks", "framing", "parity", "overruns",
-]
-
-const alignments = [:left] + List.filled(8, unicode.Align.right)
 
 pub type Downtime {
   period: Period,
@@ -37,77 +32,81 @@ pub fn Downtime.add(edit self, event: Event) {
 }
 
 pub fn Downtime.write_table<E>(take self, rack: Rack, filter: PortFilter, write: fn([u8]) fails E) {
-  ports = filter.names_in(rack)
-  var timelines = List<Timeline>()
-  for port in ports {
-    timelines.push(Timeline.new(rack.ports[port], @errors.swap_remove(port) else [], @ignore_under))
-  }
+  ports = @take_ports(rack, filter)
+  columns = Column.all.filter(column => column is not :from or @period.by is not none)
+  headings = columns.map(column => "{column.name}")
 
   // There may be too many rows to hold, so each part's are made twice: to measure, and to print.
-  var widest = @with_from("from", headings)
+  var layout = Layout.new(columns.map(column => column.align))
+  layout.fit(headings)
   for part in @period.parts {
-    for row in @part_cells(ports, timelines, part) { widen(edit widest, row) }
+    for row in ranked_rows(ports, part, @below) { layout.fit(row.cells(columns)) }
   }
 
-  write(@lined_up([@with_from("from", headings)], widest))
+  write(layout.line(headings))
   for part in @period.parts {
-    write(@lined_up(@part_cells(ports, timelines, part), widest))
+    for row in ranked_rows(ports, part, @below) { write(layout.line(row.cells(columns))) }
   }
 }
 
-fn Downtime.part_cells(self, ports: [Text], timelines: [Timeline], part: Span) -> List<List<Text>> {
-  from = "{part.start}"
-  ranked_rows(timelines, part, @below)
-    .map(row => @with_from(from, row.cells(ports[row.port_index])))
-}
+data Port { label: Text, timeline: Timeline }
 
-fn widen(edit widest: List<Text>, row: [Text]) {
-  for column, cell in row {
-    if unicode.display_width(cell) > unicode.display_width(widest[column]) { widest[column] = cell }
+// Returns the ports in order of name. The errors that were gathered move to their timelines.
+fn Downtime.take_ports(edit self, rack: Rack, filter: PortFilter) -> List<Port> {
+  var ports = List<Port>()
+  for name in filter.names_in(rack) {
+    timeline = Timeline.new(rack.ports[name], @errors.swap_remove(name) else [], @ignore_under)
+
+    // Replay doesn't check names, so a forged one mustn't be able to break the table.
+    ports.push(Port { label: printf.replace_control_chars(name), timeline })
   }
+
+  ports
 }
 
-// Formats some of the table's rows. The row of `widest` cells sets the columns, and is then
-// dropped.
-fn Downtime.lined_up(self, take rows: List<List<Text>>, widest: List<Text>) -> Text {
-  rows.insert(0, widest)
-  text = unicode.format_table(rows, @with_from(unicode.Align.left, alignments))
-  text.cut('\n').1 else panic("each row ends with a line feed")
-}
+data Row { from: Moment, port: Str, up: Percent, summary: Summary }
 
-// Adds the first column's entry, if the table has a column for each part's start.
-fn Downtime.with_from<T: Copy>(self, take from: T, take others: List<T>) -> List<T> {
-  if @period.by is not none { others.insert(0, from) }
-  others
-}
-
-data Row { port_index: Size, up: Percent, summary: Summary }
-
-// The most time lost comes first, and then the most errors. Ties keep the order of `timelines`.
-fn ranked_rows(timelines: [Timeline], period: Span, below: Percent?) -> List<Row> {
+// The most time lost comes first, and then the most errors. Ties keep the order of `ports`.
+fn ranked_rows(ports: [Port], part: Span, below: Percent?) -> List<Row> {
   var rows = List<Row>()
-  for port_index, timeline in timelines {
-    summary = timeline.summary(period)
-    up = Percent.share(period.length() - summary.lost(), period.length())
+  for port in ports {
+    summary = port.timeline.summary(part)
+    up = Percent.share(part.length() - summary.lost(), part.length())
     if below is some(target) and up.thousandths >= target.thousandths { continue }
-    rows.push(Row { port_index, up, summary })
+    rows.push(Row { from: part.start, port: port.label, up, summary })
   }
 
   rows.sort_by(row => (-row.summary.lost(), -row.summary.error_count()))
   rows
 }
 
-fn Row.cells(self, port: Str) -> List<Text> {
-  Counts { breaks, framing, parity, overruns } = @summary.counts
-  [
-    port,
-    "{@up}%",
-    time.format_duration(@summary.down),
-    time.format_duration(@summary.unknown),
-    time.format_duration(@summary.longest),
-    "{breaks}",
-    "{framing}",
-    "{parity}",
-    "{overruns}",
-  ]
+// A column's name is its heading.
+table Column | align: unicode.Align {
+  from       | :left  // only with --by
+  port       | :left
+  up         | :right
+  down       | :right
+  unknown    | :right
+  longest    | :right
+  breaks     | :right
+  framing    | :right
+  parity     | :right
+  overruns   | :right
+}
+
+fn Row.cells(self, columns: [Column]) -> List<Text> { columns.map(column => @cell(column)) }
+
+fn Row.cell(self, column: Column) -> Text {
+  match column {
+    :from => "{@from}"
+    :port => @port
+    :up => "{@up}%"
+    :down => time.format_duration(@summary.down)
+    :unknown => time.format_duration(@summary.unknown)
+    :longest => time.format_duration(@summary.longest)
+    :breaks => "{@summary.counts.breaks}"
+    :framing => "{@summary.counts.framing}"
+    :parity => "{@summary.counts.parity}"
+    :overruns => "{@summary.counts.overruns}"
+  }
 }
