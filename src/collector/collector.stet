@@ -3,6 +3,7 @@ pub module
 
 import io
 import /src/ledger/ledger { Ledger }
+import /src/ports/arrivals { ArrivalRefusal }
 import /src/ports/histories { may_arrive }
 import /src/ports/port_state { Refusal }
 import ./feed
@@ -77,6 +78,7 @@ fn add_report(edit open_ledger: Ledger, line: [u8], line_number: Int) -> Answer 
   open_ledger.add(feed.parse_report(line)) catch e {
     return match e {
       feed.Problem(problem) => :refused(line_number, problem.message)
+      ArrivalRefusal(refusal) => :refused(line_number, refusal.message)
       Refusal(refusal) => :refused(line_number, refusal.message)
     }
   }

@@ -1,4 +1,4 @@
-// The rules for one port.
+// The rules for one port, which every event obeys, whether it's new or replayed.
 pub module
 
 import ./events { Kind }
@@ -14,13 +14,10 @@ pub fn Closing.gives_length(self) -> Bool { @closer is :recovery and not @was_cl
 
 pub data Counts { breaks: Size = 0, framing: Size = 0, parity: Size = 0, overruns: Size = 0 }
 
-pub table Refusal   | message: Str {
-  before_2001       | "the time is before 2001"
-  far_ahead         | "the time is over a day ahead"
-  repeated_break    | "this break is already recorded"
-  repeated_recovery | "this recovery is already recorded"
-  already_open      | "the port already has a break open"
-  nothing_open      | "the port has no break open"
+pub table Refusal | message: Str {
+  repeated_break  | "this break is already recorded"
+  already_open    | "the port already has a break open"
+  nothing_open    | "the port has no break open"
 }
 
 // A break is known by its start. It's in `open_since` until it moves to `closed`, so there's no
@@ -48,11 +45,6 @@ pub fn PortState.break_starts(self) -> List<Moment> {
   var starts = @closed.keys()
   if @open_since is some(start) { starts.push(start) }
   starts
-}
-
-// Whether a recovery at this time is one that's already recorded, and too early for the open break.
-pub fn PortState.is_repeated_recovery(self, at: Moment) -> Bool {
-  @open_since is some(start) and at < start and @recoveries.has(at)
 }
 
 pub fn PortState.refusal(self, kind: Kind, at: Moment) -> Refusal? {

@@ -1,12 +1,10 @@
 // The state of every port, which follows from the events that were recorded.
 pub module
 
+import ./arrivals
 import ./events { Event, Kind }
 import ./histories { closing_of, down_since, has_break, is_lawful, may_arrive, may_follow }
-import ./port_state { PortState, Refusal }
-
-// A clock that says an earlier time than this has never been set.
-const start_of_2001 = Moment.from_seconds(978_307_200)
+import ./port_state { PortState }
 
 pub type Rack {
   pub readonly ports: Map<Text, PortState> = Map(),
@@ -92,23 +90,13 @@ pub fn Rack.record(edit self, event: Event) {
   @history = proof_only(@history + [event])
 }
 
-// Records an event that arrived at `now`. Replay uses `record`, since a ledger from an earlier
-// build may hold a misdated report or a repeated recovery, and has to keep its events.
+// Records an event that arrived at `now`, unless the rules for new reports refuse it. Replay calls
+// `record` instead.
 pub fn Rack.admit(edit self, event: Event, now: Moment) {
   claim succeeds == may_arrive(old @history, event, now)
   claim if fails { identical(self, old self) } else { @history == old @history + [event] }
 
-  if event.kind is :line_break and event.at < start_of_2001 { fail Refusal.before_2001 }
-  if event.kind is :line_break | :recovery and now >= start_of_2001 and event.at > now + 24h {
-    fail Refusal.far_ahead
-  }
-
-  if event.kind is :recovery
-      and @ports.get(event.port) is some(state)
-      and state.is_repeated_recovery(event.at) {
-    fail Refusal.repeated_recovery
-  }
-
+  if arrivals.refusal(event, now, @ports) is some(refusal) { fail refusal }
   @record(event)
 }
 

@@ -1,6 +1,7 @@
 import ./port_state { Counts }
 
-fn moment(second: Int) -> Moment { start_of_2001 + second * 1s }
+// Counts from the first instant of 2001.
+fn moment(second: Int) -> Moment { Moment.from_seconds(978_307_200 + second) }
 
 fn event(second: Int, port: Str, kind: Kind) -> Event { Event { at: moment(second), port, kind } }
 
