@@ -16,11 +16,6 @@ pub type Rack {
 
   claim @report_count == @history.count(event => event.kind is not :restart)
 
-  // No break that was recorded is ever lost.
-  claim every event in @history {
-    if event.kind is :line_break { state_of(@ports, event.port).has_break(event.at) }
-  }
-
   // The breaks, open and closed, are just the ones that the events give. So replaying the same
   // events gives the same breaks.
   claim every name: Text {
@@ -30,6 +25,7 @@ pub type Rack {
     state_of(@ports, name).closed.get(start) == closing_of(@history, name, start)
   }
 
+  // No break that was recorded is ever lost, and none appears that wasn't.
   claim every name: Text, start: Moment {
     state_of(@ports, name).has_break(start) == has_break(@history, name, start)
   }
