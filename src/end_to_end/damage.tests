@@ -46,10 +46,10 @@ fn record_log(shape: LogShape) {
 }
 
 type Harm = cut | changed_byte | zeroed_end | removed
-data Damage { harm: Harm, is_to_second_file: Bool, place: u8 }
-type Damages = List<Damage> where it.size <= 2
+data FileChange { harm: Harm, is_to_second_file: Bool, place: u8 }
+type FileChanges = List<FileChange> where it.size <= 2
 
-fn Damage.apply(self) {
+fn FileChange.apply(self) {
   path = if @is_to_second_file { "data/events.1" } else { "data/events.0" }
   var contents = read_file_bytes(path) else return
   if @harm is :removed { return remove_file(path) }
@@ -190,22 +190,22 @@ test "a ledger that has lost its log and its count is damaged, and gets no new f
 test "a log that has lost its end needs a backup if the rest can't be replayed" with scenarios {
   with_tool(() => {
     record_log(:unlawful)
-    Damage { harm: :cut, is_to_second_file: false, place: 170 }.apply()
+    FileChange { harm: :cut, is_to_second_file: false, place: 170 }.apply()
     expect advised_remedy(:unlawful) == restore_backup
   })
 }
 
 test "any damage gets one remedy, which is to remove the count just if that cures it" (
   shape: LogShape,
-  damages: Damages,
+  changes: FileChanges,
   has_count: Bool,
 ) with scenarios {
   with_tool(() => {
     record_log(shape)
-    for damage in damages { damage.apply() }
+    for change in changes { change.apply() }
     if not has_count { remove_file("data/batches.count") }
     remedy = advised_remedy(shape) else return
-    if not has_count or damages.any(damage => damage.harm is :removed) {
+    if not has_count or changes.any(change => change.harm is :removed) {
       expect remedy == restore_backup
       return
     }
@@ -225,7 +225,7 @@ test "without a count, one file of the log opens just if it holds the log, undam
     remove_file(if is_second_kept { "data/events.0" } else { "data/events.1" })
     is_changed = each(true, false)
     if is_changed {
-      Damage { harm: :changed_byte, is_to_second_file: is_second_kept, place: 128 }.apply()
+      FileChange { harm: :changed_byte, is_to_second_file: is_second_kept, place: 128 }.apply()
     }
 
     if is_changed or shape is :unlawful or is_second_kept != (shape is :in_second_file) {
@@ -251,7 +251,7 @@ test "a first start that made only one of the log's files goes on at the next" w
 test "a question isn't misled by a collector that replaces a missing file" with scenarios {
   with_tool(() => {
     record_log(:in_first_file)
-    Damage { harm: :cut, is_to_second_file: false, place: 200 }.apply()
+    FileChange { harm: :cut, is_to_second_file: false, place: 200 }.apply()
     for name in ["events.1", "batches.count"] { remove_file("data/{name}") }
     if each(true, false) {
       check_concurrent("counts", "collect", reads: ["counts"])
